@@ -1,0 +1,19 @@
+# Notes
+
+## Open questions about the spec
+- **Is "M3 1 hour" about M3 or M31?** Spaces inside a designation never matter, so `M3 1` is M31, and
+  M3 is never found inside M31. The longest reading wins.
+- **What if two real objects differ only by a hyphen,** as Messier's M 17 and Minkowski's M 1-7 do? The
+  spec makes them one designation, so such a catalog is refused, and the keeper has to rename one.
+- **What looks like a designation?** The spec doesn't say. We take a catalog prefix and a number, and
+  would rather list too much than miss a typo.
+
+## Rules that must always hold
+1. An object is linked only where one of its designations is written with no letter or digit on either
+   side. M3 is never found inside M31.
+2. Spaces, hyphens and letter case inside a designation never change which object it names.
+3. No designation names two objects.
+4. An entry lists each object that it mentions, and lists it once.
+5. Every designation-like token is either linked or reported as unknown, and nothing that's in the
+   catalog is called unknown.
+6. An object's history has every entry that's linked to it, once, and no other.
