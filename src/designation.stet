@@ -1,0 +1,47 @@
+// What makes two spellings the same designation, and where in a text one may begin and end.
+import unicode
+
+// A designation without its spaces, hyphens and letter case, in UTF-8. Spellings with the same key
+// name the same object.
+pub type Key = List<u8>
+
+// The characters from `start` up to, but not including, `end`.
+pub data Span { start: Size, end: Size }
+
+pub fn Span.covers(self, other: Span) -> Bool { @start <= other.start and other.end <= @end }
+
+// Composes accents, so that "ö" is one letter however it was typed.
+pub fn characters(text: Str) -> List<Char> { unicode.nfc(text).char_list() }
+
+pub fn is_alphanumeric(c: Char) -> Bool { unicode.is_letter(c) or unicode.is_digit(c) }
+
+// A gap is a space or a hyphen, including those that a word processor puts in their place. A tab
+// isn't one, since it separates columns, and nor is an em dash, which separates clauses.
+pub fn is_gap(c: Char) -> Bool {
+  if Int(c) < 128 { return c is ' ' | '-' }
+  c.is_space() or c is '\u{2010}'..='\u{2013}' | '\u{2212}' or unicode.is_default_ignorable(c)
+}
+
+// Adds what this character contributes to a key.
+pub fn add_to_key(edit key: Key, c: Char) {
+  if is_gap(c) { return }
+  if Int(c) < 128 {
+    key.push(u8(Int(c)).lower_ascii())
+  } else if c == '’' {
+    key.push('\'')
+  } else {
+    key.extend(unicode.fold_full("{c}"))
+  }
+}
+
+pub fn key_of(spelling: [Char]) -> Key {
+  var key = List<u8>()
+  for c in spelling { add_to_key(edit key, c) }
+  key
+}
+
+pub fn can_start_at(text: [Char], at: Size) -> Bool { at == 0 or not is_alphanumeric(text[at - 1]) }
+
+pub fn can_end_at(text: [Char], at: Size) -> Bool {
+  at == text.size or not is_alphanumeric(text[at])
+}
