@@ -1,0 +1,34 @@
+fn name_of(catalog: Catalog, spelling: Str) -> Text? {
+  catalog.objects[try catalog.object_named(characters(spelling))].name
+}
+
+fn problems_in(text: Str) -> List<Text> {
+  _ = parse(text) catch e { return e.problems.map(p => "{p.line_number}: {p.message()}") }
+  []
+}
+
+test "any designation on a line names its object" {
+  catalog = parse("M3 | NGC 5272\nM31 | Messier 31\tNGC 224 | Andromeda Galaxy\n")
+  expect name_of(catalog, each("M31", "m-31", "Messier31", "NGC 224", "andromeda galaxy")) == "M31"
+  expect name_of(catalog, "ngc5272") == "M3"
+  expect name_of(catalog, each("NGC 22", "M", "")) is none
+}
+
+test "comments, blank lines, empty cells and a byte-order mark are skipped" {
+  catalog = parse("\u{feff}# Messier\r\n\r\n | M1 || Crab |\r\n\t\t\r\n  # M2\r\n")
+  expect catalog.objects == [Object { name: "M1", line_number: 3 }]
+  expect catalog.keys().size == 2
+}
+
+test "one object may repeat a designation" { expect problems_in("M31 | M 31 | m-31").is_empty() }
+
+test "every problem is reported with its line" {
+  expect problems_in("M17 | Swan\nM 1-7\nM2 | - | ? | SWAN") == [
+    `2: "M 1-7" already names M17, on line 1`,
+    `3: "-" has no letter or digit`,
+    `3: "?" has no letter or digit`,
+    `3: "SWAN" already names M17, on line 1`,
+  ]
+}
+
+test "an invisible letter isn't a designation" { expect problems_in("\u{3164}").size == 1 }
