@@ -1,0 +1,31 @@
+fn summary(text: Str) -> List<Text> {
+  parse("log", text).map(entry => {
+    date = if entry.date is some(known) { "{known}" } else { "undated" }
+    "{entry.line_number}|{date}|{entry.text}"
+  })
+}
+
+test "a date holds until the next one, and a line with nothing else isn't an entry" {
+  expect summary("M1\n\n2026-09-12\n  M2 \r\n2026-09-13: M3\n# M4") == [
+    "1|undated|M1",
+    "4|2026-09-12|M2",
+    "5|2026-09-13|M3",
+    "6|2026-09-13|# M4",
+  ]
+}
+
+test "a time stays in the text" {
+  expect summary(each("2026-09-12T21:30 M1", "2026-09-12 21:30 M1")) == ["1|2026-09-12|21:30 M1"]
+}
+
+test "what isn't shaped like a date is text" {
+  line = each("2026-09-123 M1", "2026-9-12 M1", "2026-09-1é", "M1 2026-09-12")
+  expect summary(line) == ["1|undated|{line}"]
+}
+
+test "a date that doesn't exist is refused" {
+  expect parse("log", "M1\n2026-02-30 M2") fails NoSuchDate {
+    line_number: 2,
+    written: "2026-02-30",
+  }
+}
