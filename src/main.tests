@@ -1,0 +1,62 @@
+// These tests run the real main on a simulated machine.
+import server/scenarios { CommandResult, run_command, write_file }
+
+const sky = "M3 | NGC 5272\nM31 | Messier 31 | NGC 224 | Andromeda Galaxy\nNGC 22\n"
+const october = "2026-10-03 M 31 (NGC 224), then m-3\nclouds\n"
+const september = "Andromeda Galaxy, from memory\n2026-09-12\n23:50 Messier 31\n00:10 ngc224\n"
+
+fn with_tool(scene: fn()) {
+  files = [("sky", sky), ("oct", october), ("sep", september)]
+  scenarios.run(main, autostart: false, files: files.map(x => (x.0, x.1.bytes)), scene)
+}
+
+fn refusal(message: Str) -> CommandResult {
+  CommandResult { exit_code: 2, stderr: "crossid: {message}\n" }
+}
+
+test "a season's report" with scenarios {
+  expected = """
+    Entries (5)
+      undated     sep:1  M31
+      2026-09-12  sep:3  M31
+      2026-09-12  sep:4  M31
+      2026-10-03  oct:1  M31 | M3
+      2026-10-03  oct:2  (no object)
+
+    """
+  with_tool(() => {
+    expect run_command("sky oct sep") == CommandResult { stdout: expected }
+  })
+}
+
+test "- is standard input, and any line ending will do" with scenarios {
+  with_tool(() => {
+    report = run_command("sky -", input: "\u{feff}M3\rNGC 22\r\nM31").stdout
+    expect report.contains("stdin:1  M3\n") and report.contains("stdin:2  NGC 22\n")
+    expect report.contains("stdin:3  M31\n")
+  })
+}
+
+test "input that can't be used is refused, with no report" with scenarios {
+  with_tool(() => {
+    write_file("latin1", concat(["M3\n45", [0xb0]]))
+    write_file("clash", "M17\nM 1-7 | ?")
+    expect run_command("sky sep nov") == refusal("nov: no such file or folder")
+    expect run_command("sky latin1") == refusal("latin1:2: the line isn't UTF-8")
+    expect run_command("sky -", input: "2026-13-01") == refusal("stdin:1: 2026-13-01 isn't a date")
+    expect run_command("clash sep") == refusal(
+      "clash:2: \"M 1-7\" already names M17, on line 1\n"
+        + "crossid: clash:2: \"?\" has no letter or digit"
+    )
+
+    expect run_command("sky").exit_code == 2
+  })
+}
+
+test "control characters don't reach the terminal" with scenarios {
+  with_tool(() => {
+    write_file("odd", "\u{1b}[2J | M3")
+    report = run_command("odd -", input: "M3 \u{1b}[2J").stdout
+    expect report.contains("\u{fffd}[2J") and not report.contains("\u{1b}")
+  })
+}
