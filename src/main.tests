@@ -23,6 +23,15 @@ test "a season's report" with scenarios {
       2026-10-03  oct:1  M31 | M3
       2026-10-03  oct:2  (no object)
 
+    Objects observed (2 of 3)
+      M3 (1 entry)
+        2026-10-03  oct:1  M 31 (NGC 224), then m-3
+      M31 (4 entries)
+        undated     sep:1  Andromeda Galaxy, from memory
+        2026-09-12  sep:3  23:50 Messier 31
+        2026-09-12  sep:4  00:10 ngc224
+        2026-10-03  oct:1  M 31 (NGC 224), then m-3
+
     """
   with_tool(() => {
     expect run_command("sky oct sep") == CommandResult { stdout: expected }

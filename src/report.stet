@@ -1,18 +1,17 @@
 // Writes a season as text for the log keeper.
 import printf
-import ./catalog { Catalog }
+import ./catalog { Catalog, ObjectId }
 import ./logs { Entry }
 import ./season { Season }
 
 // Passes the report to `print` a line at a time.
 pub fn write<E>(catalog: Catalog, season: Season, print: fn(Str) fails E) {
-  // A log may be someone else's, so nothing in it gets to control the terminal.
-  write_entries(
-    catalog,
-    season,
-    line => print(printf.replace_control_chars(line.replace("\t", " "))),
-  )
+  write_entries(catalog, season, line => print(printable(line)))
+  write_histories(catalog, season, line => print(printable(line)))
 }
+
+// A log may be someone else's, so nothing in it gets to control the terminal.
+fn printable(line: Str) -> Text { printf.replace_control_chars(line.replace("\t", " ")) }
 
 fn place(entry: Entry) -> Text { "{entry.log_name}:{entry.line_number}" }
 
@@ -26,5 +25,20 @@ fn write_entries<E>(catalog: Catalog, season: Season, print: fn(Str) fails E) {
     names = linked.objects.map(object => catalog.objects[object].name)
     objects = if names.is_empty() { "(no object)" } else { names.join(" | ") }
     print("  {dated_place(linked.entry)}  {objects}")
+  }
+}
+
+// Objects are in the catalog's order.
+fn write_histories<E>(catalog: Catalog, season: Season, print: fn(Str) fails E) {
+  histories = season.histories()
+  print("")
+  print("Objects observed ({histories.size} of {catalog.objects.size})")
+  for id: ObjectId, object in catalog.objects {
+    history = histories.get(id) else continue
+    print("  {object.name} ({history.size.with_noun("entry", "entries")})")
+    for at in history {
+      entry = season.entries[at].entry
+      print("    {dated_place(entry)}  {entry.text}")
+    }
   }
 }

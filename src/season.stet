@@ -21,6 +21,16 @@ pub fn cross_identify(linker: Linker, take entries: List<Entry>) -> Season {
   Season { entries: linked }
 }
 
+// For each object that was observed, the positions of its entries in `entries`.
+pub fn Season.histories(self) -> Map<ObjectId, List<Size>> {
+  var histories = Map<ObjectId, List<Size>>()
+  for at, linked in @entries {
+    for object in linked.objects { histories.get_or_insert(object, []).push(at) }
+  }
+
+  histories
+}
+
 fn is_earlier(a: Entry, b: Entry) -> Bool {
   b_date = b.date else return false
   a_date = a.date else return true
