@@ -45,3 +45,9 @@ pub fn can_start_at(text: [Char], at: Size) -> Bool { at == 0 or not is_alphanum
 pub fn can_end_at(text: [Char], at: Size) -> Bool {
   at == text.size or not is_alphanumeric(text[at])
 }
+
+pub fn text_of(chars: [Char]) -> Text {
+  var text = ""
+  for c in chars { text.push_char(c) }
+  text
+}

@@ -1,0 +1,41 @@
+import ./designation { characters, text_of }
+
+fn tokens(line: Str, designations: [Str] = []) -> List<Text> {
+  finder = TokenFinder(designations.map(spelling => key_of(characters(spelling))))
+  text = characters(line)
+  finder.find_all(text, KeyedText(text)).map(span => text_of(text[span.start..span.end]))
+}
+
+test "a common prefix is recognized however it's written" {
+  token = each("M311", "m 311", "ngc - 9999", "N G C 9", "Abell 426", "3C 273", "BD+16", "C/2023")
+  expect tokens("saw {token}.") == [token]
+}
+
+test "so is a prefix from the catalog, and the longest is taken" {
+  expect tokens("King 7 and Pismis Moreno 2") == []
+  expect tokens("King 7 and Pismis Moreno 2", ["king 1", "Moreno 1", "Pismis-Moreno 1", "47 Tuc"])
+    == ["King 7", "Pismis Moreno 2"]
+}
+
+test "any other word is a prefix if it's in capitals or touches the number" {
+  expect tokens("NCG 224, xm31 and Kemble1") == ["NCG 224", "xm31", "Kemble1"]
+}
+
+test "a token has all of its number" {
+  token = each("NGC 5194A", "Sh2-155", "Sh2–155", "M3l", "M31-32", "2MASS J00424433+4116074.5")
+  expect tokens("({token}), 3 times") == [token]
+}
+
+test "neighbors are separate tokens" {
+  expect tokens("M81-M82/NGC 3077 - 2 hours. M1. 3C 48")
+    == ["M81", "M82", "NGC 3077", "M1", "3C 48"]
+}
+
+test "ordinary numbers aren't tokens" {
+  expect tokens(each("Seeing 3, saw 2 from 21:30", "10x50 at 120x, f/10", "ISO 800 x200", "A 10"))
+    == []
+}
+
+test "the catalog can make an ordinary word a prefix" {
+  expect tokens("ISO 800", ["ISO 1"]) == ["ISO 800"]
+}
