@@ -2,12 +2,13 @@
 import ./catalog { Catalog, ObjectId }
 import ./designation { Span, can_end_at, can_start_at }
 import ./search { KeySearch, KeyedText }
+import ./tokens { TokenFinder }
 
-pub type Linker { pub readonly catalog: Catalog, designations: KeySearch }
+pub type Linker { pub readonly catalog: Catalog, designations: KeySearch, tokens: TokenFinder }
 
 pub fn Linker.new(take catalog: Catalog) -> Linker {
-  designations = KeySearch(catalog.keys())
-  Linker { catalog, designations }
+  keys = catalog.keys()
+  Linker { catalog, designations: KeySearch(keys), tokens: TokenFinder(keys) }
 }
 
 pub data Mention { span: Span, object: ObjectId }
@@ -15,13 +16,33 @@ pub data Mention { span: Span, object: ObjectId }
 pub data Links {
   mentions: List<Mention>,  // from left to right
   objects: List<ObjectId>,  // in order of first mention
+  unknown: List<Span>,      // from left to right
 }
 
 pub fn Linker.link(self, text: [Char]) -> Links {
-  candidates = @designations.find_all(KeyedText(text))
-  matches = candidates.filter_map(span => mention_at(@catalog, text, span))
-  mentions = leftmost_longest(matches)
-  Links { mentions, objects: Set.of(mentions.map(mention => mention.object)).keys() }
+  keyed = KeyedText(text)
+  matches = @designations.find_all(keyed).filter_map(span => mention_at(@catalog, text, span))
+  chosen = leftmost_longest(matches)
+  var mentions = chosen, unknown = List<Span>()
+  for token in @tokens.find_all(text, keyed) {
+    if is_covered(token, chosen) { continue }
+
+    // A token that lost to an overlapping match may still be in the catalog, as "A 1367" is in
+    // "Leo A 1367". It can't be called unknown, so it's linked as well.
+    match mention_at(@catalog, text, token) {
+      some(mention) => mentions.push(mention)
+      none => unknown.push(token)
+    }
+  }
+
+  mentions.sort_by(mention => mention.span.start)
+  Links { mentions, objects: Set.of(mentions.map(mention => mention.object)).keys(), unknown }
+}
+
+// The mentions have to be in order, and not overlap.
+fn is_covered(token: Span, mentions: [Mention]) -> Bool {
+  at = mentions.partition_point(mention => mention.span.end <= token.start)
+  mentions.get(at) is some(mention) and mention.span.covers(token)
 }
 
 // The search only proposes spans. This decides whether one counts, and which object it names.

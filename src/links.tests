@@ -1,5 +1,5 @@
 import ./catalog { parse }
-import ./designation { characters }
+import ./designation { characters, text_of }
 
 const sky = """
   M3
@@ -16,6 +16,11 @@ fn linked(text: Str, catalog_text: Str = sky) -> Text {
   linker = Linker(parse(catalog_text))
   objects = linker.link(characters(text)).objects
   objects.map(object => linker.catalog.objects[object].name).join(", ")
+}
+
+fn unknown(line: Str, catalog_text: Str = sky) -> List<Text> {
+  text = characters(line)
+  Linker(parse(catalog_text)).link(text).unknown.map(span => text_of(text[span.start..span.end]))
 }
 
 test "each of the spec's spellings is linked" {
@@ -52,4 +57,22 @@ test "an object is listed once, in order of first mention" {
 test "an empty text or catalog links nothing" {
   expect linked("") == ""
   expect linked("M31", "") == ""
+}
+
+test "a token that isn't linked is unknown" {
+  expect unknown("M31, M311, NGC 2 and ngc 224, M3a") == ["M311", "NGC 2", "M3a"]
+  expect unknown("M31", "") == ["M31"]
+}
+
+test "a token inside a longer designation isn't unknown" {
+  expect unknown("NGC 2 24 and Gaia DR3 42", "NGC 224\nGaia DR3 42") == []
+}
+
+test "a token that's only partly linked is unknown" {
+  expect linked("M31-33") == "M31" and unknown("M31-33") == ["M31-33"]
+}
+
+test "a token in the catalog is linked even if another match overlaps it" {
+  expect linked("Leo A 1367", "A 1367\nLeo A") == "Leo A, A 1367"
+  expect unknown("Leo A 1367", "A 1367\nLeo A") == []
 }

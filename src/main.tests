@@ -32,9 +32,21 @@ test "a season's report" with scenarios {
         2026-09-12  sep:4  00:10 ngc224
         2026-10-03  oct:1  M 31 (NGC 224), then m-3
 
+    Unknown designations (0)
+
     """
   with_tool(() => {
     expect run_command("sky oct sep") == CommandResult { stdout: expected }
+  })
+}
+
+test "an unknown token is listed once, with each entry that has it" with scenarios {
+  with_tool(() => {
+    result = run_command("sky -", input: "NGC 2244 or ngc2244, by M3\nM311\nNgc-2244")
+    expect result.exit_code == 0
+    expect result.stdout.contains(
+      "Unknown designations (2)\n  NGC 2244  stdin:1, stdin:3\n  M311  stdin:2\n"
+    )
   })
 }
 

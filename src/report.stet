@@ -8,6 +8,7 @@ import ./season { Season }
 pub fn write<E>(catalog: Catalog, season: Season, print: fn(Str) fails E) {
   write_entries(catalog, season, line => print(printable(line)))
   write_histories(catalog, season, line => print(printable(line)))
+  write_unknown(season, line => print(printable(line)))
 }
 
 // A log may be someone else's, so nothing in it gets to control the terminal.
@@ -40,5 +41,15 @@ fn write_histories<E>(catalog: Catalog, season: Season, print: fn(Str) fails E) 
       entry = season.entries[at].entry
       print("    {dated_place(entry)}  {entry.text}")
     }
+  }
+}
+
+fn write_unknown<E>(season: Season, print: fn(Str) fails E) {
+  tokens = season.unknown_tokens()
+  print("")
+  print("Unknown designations ({tokens.size})")
+  for _, token in tokens {
+    places = token.entries.map(at => place(season.entries[at].entry))
+    print("  {token.spelling}  {places.join(", ")}")
   }
 }

@@ -1,10 +1,10 @@
 // A season's entries, with what each was linked to.
 import ./catalog { ObjectId }
-import ./designation { characters }
+import ./designation { Key, characters, key_of, text_of }
 import ./links { Linker }
 import ./logs { Entry }
 
-pub data LinkedEntry { entry: Entry, objects: List<ObjectId> }
+pub data LinkedEntry { entry: Entry, objects: List<ObjectId>, unknown: List<Text> }
 
 pub data Season { entries: List<LinkedEntry> }
 
@@ -14,8 +14,10 @@ pub fn cross_identify(linker: Linker, take entries: List<Entry>) -> Season {
   entries.sort_with((a, b) => is_earlier(a, b))
   var linked = List<LinkedEntry>()
   for entry in take entries {
-    links = linker.link(characters(entry.text))
-    linked.push(LinkedEntry { entry, objects: links.objects })
+    text = characters(entry.text)
+    links = linker.link(text)
+    unknown = links.unknown.map(span => text_of(text[span.start..span.end]))
+    linked.push(LinkedEntry { entry, objects: links.objects, unknown })
   }
 
   Season { entries: linked }
@@ -29,6 +31,23 @@ pub fn Season.histories(self) -> Map<ObjectId, List<Size>> {
   }
 
   histories
+}
+
+// An unknown token as it was first written, and the positions of the entries that have it.
+pub data UnknownToken { spelling: Text, entries: List<Size> }
+
+// Spellings with the same key are one token, since one new variant would link them all.
+pub fn Season.unknown_tokens(self) -> Map<Key, UnknownToken> {
+  var tokens = Map<Key, UnknownToken>()
+  for at, linked in @entries {
+    for spelling in linked.unknown {
+      key = key_of(characters(spelling))
+      edit token = tokens.get_or_insert(key, UnknownToken { spelling, entries: [] })
+      if token.entries.last() != at { token.entries.push(at) }
+    }
+  }
+
+  tokens
 }
 
 fn is_earlier(a: Entry, b: Entry) -> Bool {
