@@ -15,15 +15,15 @@ const common_prefixes: [Str] = [
 // Logs often have these before a number that's a setting or a time, as in "ISO 800" and "x200".
 const ordinary_words: [Str] = [
   "iso", "sqm", "nelm", "fov", "fwhm", "mag", "alt", "az", "ra", "dec", "pa", "ut", "utc", "gmt",
-  "jd", "mjd", "f", "x",
+  "jd", "mjd", "stack", "f", "x",
 ]
 
-pub type TokenFinder { prefix_search: KeySearch }
+pub type TokenFinder { prefixes: List<Key>, prefix_search: KeySearch }
 
 pub fn TokenFinder.new(catalog_keys: [Key]) -> TokenFinder {
   var prefixes = Set.of(common_prefixes.map(prefix => copy prefix.bytes))
   prefixes.extend(catalog_keys.filter_map(key => prefix_of(key)))
-  TokenFinder { prefix_search: KeySearch(prefixes.keys()) }
+  TokenFinder { prefixes: prefixes.keys(), prefix_search: KeySearch(prefixes.keys()) }
 }
 
 // A designation's prefix ends at the first digit that follows a letter, so that of "3C 273" is
@@ -47,7 +47,7 @@ pub fn TokenFinder.find_all(self, text: [Char], keyed: KeyedText) -> List<Span> 
     if tokens.last() is some(previous) and at < previous.end { continue }
     prefix_end = run_start(text, at, each => is_gap(each))
     start =
-      known_starts.get(prefix_end) else unknown_prefix_start(text, prefix_end, at) else continue
+      known_starts.get(prefix_end) else @unknown_prefix_start(text, prefix_end, at) else continue
     tokens.push(Span { start, end: number_end(text, at) })
   }
 
@@ -66,8 +66,9 @@ fn TokenFinder.known_prefix_starts(self, text: [Char], keyed: KeyedText) -> Map<
   starts
 }
 
-// Returns the start of the word that ends at `end`, if it's written the way that prefixes are.
-fn unknown_prefix_start(text: [Char], end: Size, number_start: Size) -> Size? {
+// Returns the start of the word that ends at `end`, if it's written the way that prefixes are, or
+// could be a known one that was mistyped.
+fn TokenFinder.unknown_prefix_start(self, text: [Char], end: Size, number_start: Size) -> Size? {
   start = run_start(text, end, c => unicode.is_letter(c))
   if start == end or not can_start_at(text, start) { return none }
   word = text[start..end]
@@ -75,7 +76,31 @@ fn unknown_prefix_start(text: [Char], end: Size, number_start: Size) -> Size? {
   if ordinary_words.any(ordinary => ordinary.bytes == key) { return none }
   is_joined = end == number_start
   is_acronym = word.size >= 2 and word.all(c => unicode.is_upper(c))
-  if is_joined or is_acronym { start } else { none }
+  if is_joined or is_acronym or @prefixes.any(prefix => is_typo_of(key, prefix)) {
+    start
+  } else {
+    none
+  }
+}
+
+// A short prefix is one letter away from too many words, as SAO is from "saw", so there only a swap
+// counts.
+fn is_typo_of(word: [u8], prefix: [u8]) -> Bool {
+  if prefix.size < 3 or (word.size - prefix.size).abs() > 1 { return false }
+  var same = 0
+  while same < min(word.size, prefix.size) and word[same] == prefix[same] { same += 1 }
+  typed = word[same..]
+  meant = prefix[same..]
+  is_swap = typed.size >= 2
+    and meant.size >= 2
+    and typed[0] == meant[1]
+    and typed[1] == meant[0]
+    and typed[2..] == meant[2..]
+  if prefix.size < 5 { return is_swap }
+  is_extra = typed.size > 0 and typed[1..] == meant
+  is_missing = meant.size > 0 and typed == meant[1..]
+  is_wrong = typed.size > 0 and meant.size > 0 and typed[1..] == meant[1..]
+  is_swap or is_extra or is_missing or is_wrong
 }
 
 // Returns the start of the run of characters that ends at `end` and passes the test.

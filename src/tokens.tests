@@ -21,6 +21,16 @@ test "any other word is a prefix if it's in capitals or touches the number" {
   expect tokens("NCG 224, xm31 and Kemble1") == ["NCG 224", "xm31", "Kemble1"]
 }
 
+test "a known prefix with one typo is still a prefix" {
+  token = each("Mesier 31", "messiar 31", "Messierr 31", "Messeir 31", "Abel 426", "ncg 224")
+  expect tokens("saw {token}.") == [token]
+  expect tokens("Kembel 1", ["Kemble 2"]) == ["Kembel 1"]
+}
+
+test "a word that's further from a prefix isn't one" {
+  expect tokens(each("Mesiar 31", "saw 3", "are 3", "his 8", "stack 30")) == []
+}
+
 test "a token has all of its number" {
   token = each("NGC 5194A", "Sh2-155", "Sh2–155", "M3l", "M31-32", "2MASS J00424433+4116074.5")
   expect tokens("({token}), 3 times") == [token]
