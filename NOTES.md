@@ -2,7 +2,8 @@
 
 ## Open questions about the spec
 - **Is "M3 1 hour" about M3 or M31?** Spaces inside a designation never matter, so `M3 1` is M31, and
-  M3 is never found inside M31. The longest reading wins.
+  M3 is never found inside M31. The longest reading wins, and the report lists it under "Links to
+  check".
 - **What if two real objects differ only by a hyphen,** as Messier's M 17 and Minkowski's M 1-7 do? The
   spec makes them one designation, so such a catalog is refused, and the keeper has to rename one.
 - **What looks like a designation?** The spec doesn't say. We take a catalog prefix and a number, and

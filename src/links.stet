@@ -13,10 +13,14 @@ pub fn Linker.new(take catalog: Catalog) -> Linker {
 
 pub data Mention { span: Span, object: ObjectId }
 
+// A mention that runs on past the number of another object, as "M3 1" does in "M3 1 hour".
+pub data Doubt { mention: Mention, passed_over: ObjectId }
+
 pub data Links {
   mentions: List<Mention>,  // from left to right
   objects: List<ObjectId>,  // in order of first mention
   unknown: List<Span>,      // from left to right
+  doubts: List<Doubt>,
 }
 
 pub fn Linker.link(self, text: [Char]) -> Links {
@@ -25,7 +29,7 @@ pub fn Linker.link(self, text: [Char]) -> Links {
   chosen = leftmost_longest(matches)
   var mentions = chosen, unknown = List<Span>()
   for token in @tokens.find_all(text, keyed) {
-    if is_covered(token, chosen) { continue }
+    if mention_around(token, chosen) is not none { continue }
 
     // A token that lost to an overlapping match may still be in the catalog, as "A 1367" is in
     // "Leo A 1367". It can't be called unknown, so it's linked as well.
@@ -36,13 +40,22 @@ pub fn Linker.link(self, text: [Char]) -> Links {
   }
 
   mentions.sort_by(mention => mention.span.start)
-  Links { mentions, objects: Set.of(mentions.map(mention => mention.object)).keys(), unknown }
+  objects = Set.of(mentions.map(mention => mention.object)).keys()
+  doubts = matches.filter_map(found => doubt_from(found, chosen, text))
+  Links { mentions, objects, unknown, doubts }
 }
 
 // The mentions have to be in order, and not overlap.
-fn is_covered(token: Span, mentions: [Mention]) -> Bool {
-  at = mentions.partition_point(mention => mention.span.end <= token.start)
-  mentions.get(at) is some(mention) and mention.span.covers(token)
+fn mention_around(span: Span, mentions: [Mention]) -> Mention? {
+  mention = try mentions.get(mentions.partition_point(each => each.span.end <= span.start))
+  if mention.span.covers(span) { mention } else { none }
+}
+
+fn doubt_from(found: Mention, chosen: [Mention], text: [Char]) -> Doubt? {
+  mention = try mention_around(found.span, chosen)
+  is_rival = mention.span.start == found.span.start and mention.object != found.object
+  if not is_rival or not text[found.span.end - 1].is_digit() { return none }
+  Doubt { mention, passed_over: found.object }
 }
 
 // The search only proposes spans. This decides whether one counts, and which object it names.

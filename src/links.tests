@@ -76,3 +76,10 @@ test "a token in the catalog is linked even if another match overlaps it" {
   expect linked("Leo A 1367", "A 1367\nLeo A") == "Leo A, A 1367"
   expect unknown("Leo A 1367", "A 1367\nLeo A") == []
 }
+
+test "a link is doubtful only if it runs on past another object's number" {
+  linker = Linker(parse(sky + "\nM51\nM51a\nM1 | M1 Crab"))
+  expect linker.link(characters(each("M3 1 hour", "M51 a fine sight"))).doubts.size == 1
+  expect linker.link(characters(each("M31", "M 31 and", "M3, 1", "Orion Nebula", "M1 Crab"))).doubts
+    .is_empty()
+}

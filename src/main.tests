@@ -50,6 +50,14 @@ test "an unknown token is listed once, with each entry that has it" with scenari
   })
 }
 
+test "a doubtful link is made, and pointed out" with scenarios {
+  with_tool(() => {
+    report = run_command("sky -", input: "M3 1 hour").stdout
+    expect report.contains("stdin:1  M31\n")
+    expect report.ends_with("Links to check (1)\n  stdin:1  \"M3 1\" was read as M31, not M3\n")
+  })
+}
+
 test "- is standard input, and any line ending will do" with scenarios {
   with_tool(() => {
     report = run_command("sky -", input: "\u{feff}M3\rNGC 22\r\nM31").stdout

@@ -9,6 +9,7 @@ pub fn write<E>(catalog: Catalog, season: Season, print: fn(Str) fails E) {
   write_entries(catalog, season, line => print(printable(line)))
   write_histories(catalog, season, line => print(printable(line)))
   write_unknown(season, line => print(printable(line)))
+  write_doubts(catalog, season, line => print(printable(line)))
 }
 
 // A log may be someone else's, so nothing in it gets to control the terminal.
@@ -51,5 +52,19 @@ fn write_unknown<E>(season: Season, print: fn(Str) fails E) {
   for _, token in tokens {
     places = token.entries.map(at => place(season.entries[at].entry))
     print("  {token.spelling}  {places.join(", ")}")
+  }
+}
+
+fn write_doubts<E>(catalog: Catalog, season: Season, print: fn(Str) fails E) {
+  count = season.entries.sum(linked => linked.doubts.size)
+  if count == 0 { return }
+  print("")
+  print("Links to check ({count})")
+  for linked in season.entries {
+    for doubt in linked.doubts {
+      name = catalog.objects[doubt.object].name
+      other = catalog.objects[doubt.passed_over].name
+      print("  {place(linked.entry)}  \"{doubt.spelling}\" was read as {name}, not {other}")
+    }
   }
 }

@@ -4,7 +4,14 @@ import ./designation { Key, characters, key_of, text_of }
 import ./links { Linker }
 import ./logs { Entry }
 
-pub data LinkedEntry { entry: Entry, objects: List<ObjectId>, unknown: List<Text> }
+pub data DoubtfulLink { spelling: Text, object: ObjectId, passed_over: ObjectId }
+
+pub data LinkedEntry {
+  entry: Entry,
+  objects: List<ObjectId>,
+  unknown: List<Text>,
+  doubts: List<DoubtfulLink>,
+}
 
 pub data Season { entries: List<LinkedEntry> }
 
@@ -12,15 +19,20 @@ pub data Season { entries: List<LinkedEntry> }
 // so a night that runs past midnight stays in the order it was logged.
 pub fn cross_identify(linker: Linker, take entries: List<Entry>) -> Season {
   entries.sort_with((a, b) => is_earlier(a, b))
-  var linked = List<LinkedEntry>()
-  for entry in take entries {
-    text = characters(entry.text)
-    links = linker.link(text)
-    unknown = links.unknown.map(span => text_of(text[span.start..span.end]))
-    linked.push(LinkedEntry { entry, objects: links.objects, unknown })
-  }
+  Season { entries: entries.map(entry => link_entry(linker, entry)) }
+}
 
-  Season { entries: linked }
+fn link_entry(linker: Linker, entry: Entry) -> LinkedEntry {
+  text = characters(entry.text)
+  links = linker.link(text)
+  unknown = links.unknown.map(span => text_of(text[span.start..span.end]))
+  doubts = links.doubts.map(doubt => DoubtfulLink {
+    spelling: text_of(text[doubt.mention.span.start..doubt.mention.span.end]),
+    object: doubt.mention.object,
+    passed_over: doubt.passed_over,
+  })
+
+  LinkedEntry { entry, objects: links.objects, unknown, doubts }
 }
 
 // For each object that was observed, the positions of its entries in `entries`.
