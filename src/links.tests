@@ -1,4 +1,5 @@
-import ./catalog { parse }
+import unicode
+import ./catalog { InvalidCatalog, parse }
 import ./designation { characters, text_of }
 
 const sky = """
@@ -82,4 +83,132 @@ test "a link is doubtful only if it runs on past another object's number" {
   expect linker.link(characters(each("M3 1 hour", "M51 a fine sight"))).doubts.size == 1
   expect linker.link(characters(each("M31", "M 31 and", "M3, 1", "Orion Nebula", "M1 Crab"))).doubts
     .is_empty()
+}
+
+// The tests below build texts from a few pieces, so that designations often touch and overlap.
+table Piece | text: Str {
+  m         | "M"
+  small_m   | "m"
+  ngc       | "NGC"
+  a         | "a"
+  accented  | "É"
+  one       | "1"
+  three     | "3"
+  m3        | "M3"
+  space     | " "
+  hyphen    | "-"
+  comma     | ","
+}
+
+const crowded: [[Str]] = [
+  ["M3", "NGC 1"],
+  ["M31", "NGC 13", "é"],
+  ["M3a"],
+  ["M1", "3 M 1"],
+  ["31 a"],
+  ["a 1", "M3,1"],
+]
+
+fn crowded_catalog() -> Text { crowded.map(names => names.join("|")).join("\n") }
+
+fn plain_key(spelling: Str) -> Text {
+  spelling.replace(" ", "").replace("-", "").replace("É", "é").lower_ascii()
+}
+
+// Tries every end, longest first, and returns the end and the object's position.
+fn plain_match(text: [Char], start: Size) -> (Size, Size)? {
+  if text[start] is ' ' | '-' or (start > 0 and text[start - 1] is not ' ' | '-' | ',') {
+    return none
+  }
+
+  for end in reverse start + 1..text.size + 1 {
+    if text[end - 1] is ' ' | '-' or (end < text.size and text[end] is not ' ' | '-' | ',') {
+      continue
+    }
+
+    key = plain_key(text[start..end].map(c => "{c}").join(""))
+    if crowded.find_where(names => names.any(name => plain_key(name) == key)) is some(object) {
+      return (end, object)
+    }
+  }
+
+  none
+}
+
+fn expect_plain_links(linker: Linker, line: Str) {
+  text = line.char_list()
+  links = linker.link(text)
+  tokens = linker.tokens.find_all(text, KeyedText(text))
+  var expected = List<(Span, Int)>(), start: Size = 0
+  while start < text.size {
+    if plain_match(text, start) is some((end, object)) {
+      expected.push((Span { start, end }, object))
+      start = end
+    } else {
+      start += 1
+    }
+  }
+
+  loose = tokens.filter(token => {
+    not expected.any(((span, _)) => span.start <= token.start and token.end <= span.end)
+  })
+
+  var expected_unknown = List<Span>()
+  for token in loose {
+    key = plain_key(text[token.start..token.end].map(c => "{c}").join(""))
+    match crowded.find_where(names => names.any(name => plain_key(name) == key)) {
+      some(object) => expected.push((token, object))
+      none => expected_unknown.push(token)
+    }
+  }
+
+  expected.sort_by(((span, _)) => span.start)
+  var objects = List<Int>()
+  for (_, object) in expected { _ = objects.push_unique(object) }
+  expect links.mentions.map(mention => (mention.span, Int(mention.object))) == expected
+  expect links.objects.map(object => Int(object)) == objects
+  expect links.unknown == expected_unknown
+}
+
+test "agrees with a plain search" (pieces: List<Piece>) {
+  expect_plain_links(Linker(parse(crowded_catalog())), pieces.map(piece => piece.text).join(""))
+}
+
+test "agrees with a plain search on every text of four pieces" {
+  set_time_limit(120s)
+  linker = Linker(parse(crowded_catalog()))
+  var lines: List<Text> = [""]
+  for _ in 0..4 {
+    lines = lines.flat_map(line => Piece.all.map(piece => "{line}{piece.text}"))
+  }
+
+  for line in lines { expect_plain_links(linker, line) }
+}
+
+table Gap | text: Str {
+  nothing | ""
+  space   | " "
+  hyphen  | "-"
+  both    | " - "
+}
+
+test "any respelling of a designation names its object alone" (changes: [(Gap, Bool); 6]) {
+  names = crowded[each(0..crowded.size)]
+  for name in names {
+    var spelling = ""
+    for at, c in plain_key(name).char_list() {
+      (gap, is_capital) = changes[at]
+      spelling.add("{gap.text}{if is_capital { unicode.upper_char(c) } else { c }}")
+    }
+
+    expect linked("({spelling})", crowded_catalog()) == names[0]
+    expect unknown("({spelling})", crowded_catalog()) == []
+  }
+}
+
+test "any text can be linked with any designation" (spelling: Text, before: Text, after: Text) {
+  catalog = parse(spelling) catch InvalidCatalog(_) { return }
+  text = characters("{before}{spelling}{after}")
+  links = Linker(catalog).link(text)
+  expect links.unknown.all(span => span.start < span.end <= text.size)
 }
