@@ -1,0 +1,36 @@
+#!/bin/sh
+# Runs the built program, $PROGRAM, on a survey-sized season and on one very long entry.
+set -eu
+
+expect_line() {
+  grep -qxF -- "$1" report || { echo "the report doesn't have the line '$1'"; exit 1; }
+}
+
+awk 'BEGIN { for (n = 1; n <= 50000; n++) print "NGC " n " | PGC " n + 70000 " | Field " n " Galaxy" }' \
+  > catalog
+
+# Each object is named in two entries, in three ways, and 100 unknown tokens recur.
+awk 'BEGIN {
+  for (i = 0; i < 100000; i++) {
+    n = i % 50000 + 1
+    printf "2026-09-%02d ngc-%d (PGC%d, field %d galaxy), faint at 120x, near UGC %d\n",
+      i % 30 + 1, n, n + 70000, n, i % 100
+  }
+}' > log
+
+"$PROGRAM" catalog log > report
+expect_line 'Entries (100000)'
+expect_line '  2026-09-14  log:224  NGC 224'
+expect_line 'Objects observed (50000 of 50000)'
+expect_line 'Unknown designations (100)'
+test "$(grep -c '^  NGC [0-9]* (2 entries)$' report)" = 50000
+
+# The time mustn't grow with the square of an entry's length.
+awk 'BEGIN { for (i = 0; i < 200000; i++) printf "NGC 22, UGC %d, ", i }' \
+  | "$PROGRAM" catalog - > report
+expect_line '  undated     stdin:1  NGC 22'
+expect_line 'Unknown designations (200000)'
+
+code=0
+"$PROGRAM" catalog missing 2> errors || code=$?
+test "$code" = 2
