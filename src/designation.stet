@@ -6,14 +6,18 @@ import unicode
 pub type Key = List<u8>
 
 // The characters from `start` up to, but not including, `end`.
-pub data Span { start: Size, end: Size }
+pub data Span { start: Size, end: Size } where start <= end
 
 pub fn Span.covers(self, other: Span) -> Bool { @start <= other.start and other.end <= @end }
 
 // Composes accents, so that "ö" is one letter however it was typed.
 pub fn characters(text: Str) -> List<Char> { unicode.nfc(text).char_list() }
 
-pub fn is_alphanumeric(c: Char) -> Bool { unicode.is_letter(c) or unicode.is_digit(c) }
+pub fn is_alphanumeric(c: Char) -> Bool {
+  claim if Int(c) < 128 { result == (c is 'a'..='z' | 'A'..='Z' | '0'..='9') }
+
+  unicode.is_letter(c) or unicode.is_digit(c)
+}
 
 // A gap is a space or a hyphen, including those that a word processor puts in their place. A tab
 // isn't one, since it separates columns, and nor is an em dash, which separates clauses.
@@ -44,6 +48,12 @@ pub fn can_start_at(text: [Char], at: Size) -> Bool { at == 0 or not is_alphanum
 
 pub fn can_end_at(text: [Char], at: Size) -> Bool {
   at == text.size or not is_alphanumeric(text[at])
+}
+
+pub spec fn stands_alone(text: [Char], span: Span) -> Bool {
+  span.end <= text.size
+    and (span.start == 0 or not is_alphanumeric(text[span.start - 1]))
+    and (span.end == text.size or not is_alphanumeric(text[span.end]))
 }
 
 pub fn text_of(chars: [Char]) -> Text {

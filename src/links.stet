@@ -1,6 +1,6 @@
 // Links the text of one entry to the objects that it mentions.
 import ./catalog { Catalog, ObjectId }
-import ./designation { Span, can_end_at, can_start_at }
+import ./designation { Span, can_end_at, can_start_at, stands_alone }
 import ./search { KeySearch, KeyedText }
 import ./tokens { TokenFinder }
 
@@ -23,7 +23,33 @@ pub data Links {
   doubts: List<Doubt>,
 }
 
+spec fn is_genuine(mention: Mention, catalog: Catalog, text: [Char]) -> Bool {
+  stands_alone(text, mention.span)
+    and catalog.object_named(text[mention.span.start..mention.span.end]) == mention.object
+}
+
 pub fn Linker.link(self, text: [Char]) -> Links {
+  // Each mention is a designation of its object, with no letter or digit on either side.
+  claim every mention in result.mentions { is_genuine(mention, @catalog, text) }
+
+  // The objects are those that are mentioned, each of them once.
+  claim every mention in result.mentions { result.objects.has(mention.object) }
+  claim every object in result.objects {
+    any mention in result.mentions { mention.object == object }
+  }
+
+  claim every i in 0..result.objects.size {
+    every j in 0..i { result.objects[i] != result.objects[j] }
+  }
+
+  // Each token is linked or unknown.
+  claim every token in @tokens.find_all(text, KeyedText(text)) {
+    result.unknown.has(token) or any mention in result.mentions { mention.span.covers(token) }
+  }
+
+  // Nothing in the catalog is called unknown.
+  claim every span in result.unknown { @catalog.object_named(text[span.start..span.end]) is none }
+
   keyed = KeyedText(text)
   matches = @designations.find_all(keyed).filter_map(span => mention_at(@catalog, text, span))
   chosen = leftmost_longest(matches)
@@ -60,6 +86,8 @@ fn doubt_from(found: Mention, chosen: [Mention], text: [Char]) -> Doubt? {
 
 // The search only proposes spans. This decides whether one counts, and which object it names.
 fn mention_at(catalog: Catalog, text: [Char], span: Span) -> Mention? {
+  claim if result is some(mention) { mention.span == span and is_genuine(mention, catalog, text) }
+
   if not can_start_at(text, span.start) or not can_end_at(text, span.end) { return none }
   Mention { span, object: try catalog.object_named(text[span.start..span.end]) }
 }
@@ -67,6 +95,8 @@ fn mention_at(catalog: Catalog, text: [Char], span: Span) -> Mention? {
 // Boundaries alone would let a space change what's named: "M3 1" would be M3 as well as M31, and
 // "M 31 and" would be the star 31 And as well. So of matches that overlap, only one is kept.
 fn leftmost_longest(matches: [Mention]) -> List<Mention> {
+  claim every mention in result { matches.has(mention) }
+
   var kept = List<Mention>()
   for mention in matches.sorted_by(each => (each.span.start, -each.span.end)) {
     if kept.last() is some(previous) and mention.span.start < previous.span.end { continue }

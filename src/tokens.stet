@@ -1,6 +1,8 @@
 // Finds the tokens that look like designations: a prefix and then a number, as in "NGC 9999".
 import unicode
-import ./designation { Key, Span, can_start_at, is_alphanumeric, is_gap, key_of }
+import ./designation {
+  Key, Span, can_end_at, can_start_at, is_alphanumeric, is_gap, key_of, stands_alone,
+}
 import ./search { KeySearch, KeyedText }
 
 // These are recognized even if the keeper's catalog has nothing from them.
@@ -40,6 +42,8 @@ fn prefix_of(key: Key) -> Key? {
 
 // Returns the tokens from left to right. `keyed` has to be made from `text`.
 pub fn TokenFinder.find_all(self, text: [Char], keyed: KeyedText) -> List<Span> {
+  claim every token in result { stands_alone(text, token) }
+
   known_starts = @known_prefix_starts(text, keyed)
   var tokens = List<Span>()
   for at, c in text {
@@ -56,11 +60,15 @@ pub fn TokenFinder.find_all(self, text: [Char], keyed: KeyedText) -> List<Span> 
 
 // Maps each position at which known prefixes end to the start of the longest.
 fn TokenFinder.known_prefix_starts(self, text: [Char], keyed: KeyedText) -> Map<Size, Size> {
+  claim every end, start in result { start <= end and can_start_at(text, start) }
+
   var starts = Map<Size, Size>()
   for span in @prefix_search.find_all(keyed) {
+    invariant every end, start in starts { start <= end and can_start_at(text, start) }
+
     if not can_start_at(text, span.start) { continue }
-    edit start = starts.get_or_insert(span.end, span.start)
-    start = min(start, span.start)
+    if starts.get(span.end) is some(earlier) and earlier < span.start { continue }
+    starts[span.end] = span.start
   }
 
   starts
@@ -69,6 +77,8 @@ fn TokenFinder.known_prefix_starts(self, text: [Char], keyed: KeyedText) -> Map<
 // Returns the start of the word that ends at `end`, if it's written the way that prefixes are, or
 // could be a known one that was mistyped.
 fn TokenFinder.unknown_prefix_start(self, text: [Char], end: Size, number_start: Size) -> Size? {
+  claim if result is some(start) { start <= end and can_start_at(text, start) }
+
   start = run_start(text, end, c => unicode.is_letter(c))
   if start == end or not can_start_at(text, start) { return none }
   word = text[start..end]
@@ -112,6 +122,9 @@ fn run_start(text: [Char], end: Size, belongs: fn(Char) -> Bool) -> Size {
 
 // A number takes in any letters after it, and further parts, as in "5194A" and "1919+21.5".
 fn number_end(text: [Char], start: Size) -> Size {
+  require start <= text.size
+  claim start <= result <= text.size and can_end_at(text, result)
+
   var end = start
   while end < text.size and (is_alphanumeric(text[end]) or joins_parts(text, end)) { end += 1 }
   end
