@@ -45,6 +45,10 @@ pub fn parse(text: Str) -> Catalog {
 }
 
 fn Catalog.add_designation(edit self, spelling: [Char], object: ObjectId) {
+  // A designation is never taken from the object that has it.
+  claim every known, first in old @owners { @owners.get(known) == first }
+  claim if succeeds { @object_named(spelling) == object }
+
   key = key_of(spelling)
   if key.is_empty() or not spelling.any(c => is_alphanumeric(c)) { fail Mistake.no_letter_or_digit }
   if @owners.get(key) is some(owner) and owner != object { fail Mistake.taken_by(@objects[owner]) }

@@ -26,22 +26,47 @@ pub fn is_gap(c: Char) -> Bool {
   c.is_space() or c is '\u{2010}'..='\u{2013}' | '\u{2212}' or unicode.is_default_ignorable(c)
 }
 
+fn folded(c: Char) -> Key {
+  if c == '’' { ['\''] } else { unicode.fold_full("{c}").into_bytes() }
+}
+
+spec fn key_part(c: Char) -> [u8] {
+  if is_gap(c) { [] } else if Int(c) < 128 { [u8(Int(c)).lower_ascii()] } else { folded(c) }
+}
+
 // Adds what this character contributes to a key.
 pub fn add_to_key(edit key: Key, c: Char) {
+  claim key == old key + key_part(c)
+
   if is_gap(c) { return }
-  if Int(c) < 128 {
-    key.push(u8(Int(c)).lower_ascii())
-  } else if c == '’' {
-    key.push('\'')
-  } else {
-    key.extend(unicode.fold_full("{c}"))
-  }
+  if Int(c) < 128 { key.push(u8(Int(c)).lower_ascii()) } else { key.extend(folded(c)) }
 }
 
 pub fn key_of(spelling: [Char]) -> Key {
+  claim result == spelling.flat_map(c => key_part(c))
+
   var key = List<u8>()
-  for c in spelling { add_to_key(edit key, c) }
+  for at, c in spelling {
+    invariant key == spelling[..at].flat_map(each => key_part(each))
+
+    add_to_key(edit key, c)
+  }
+
   key
+}
+
+// A space or a hyphen can be put anywhere in a spelling, or taken out, without changing its key.
+pub proof fn gaps_never_matter(plain: [Char], spaced: [Char], at: Size, gap: Char) {
+  require gap is ' ' | '-'
+  require at <= plain.size and spaced == plain[..at] + [gap] + plain[at..]
+  claim key_of(spaced) == key_of(plain)
+}
+
+// Any of the letters A to Z can change case without changing the key.
+pub proof fn case_never_matters(a: [Char], b: [Char]) {
+  require a.size == b.size
+  require every i in 0..a.size { a[i].lower_ascii() == b[i].lower_ascii() }
+  claim key_of(a) == key_of(b)
 }
 
 pub fn can_start_at(text: [Char], at: Size) -> Bool { at == 0 or not is_alphanumeric(text[at - 1]) }

@@ -37,6 +37,15 @@ fn link_entry(linker: Linker, entry: Entry) -> LinkedEntry {
 
 // For each object that was observed, the positions of its entries in `entries`.
 pub fn Season.histories(self) -> Map<ObjectId, List<Size>> {
+  // A history has the entries that are linked to its object, and no others.
+  claim every at, linked in @entries {
+    every object in linked.objects { result.get(object) is some(history) and history.has(at) }
+  }
+
+  claim every object, history in result {
+    every at in history { at < @entries.size and @entries[at].objects.has(object) }
+  }
+
   var histories = Map<ObjectId, List<Size>>()
   for at, linked in @entries {
     for object in linked.objects { histories.get_or_insert(object, []).push(at) }
