@@ -23,6 +23,11 @@ test "what isn't shaped like a date is text" {
   expect summary(line) == ["1|undated|{line}"]
 }
 
+test "a date that runs into a word is text, so that the word gains no boundary" {
+  line = each("2026-09-12M31", "2026-09-12T3C 273", "2026-09-12ω Cen")
+  expect summary(line) == ["1|undated|{line}"]
+}
+
 test "a date that doesn't exist is refused" {
   expect parse("log", "M1\n2026-02-30 M2") fails NoSuchDate {
     line_number: 2,
