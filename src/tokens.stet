@@ -47,11 +47,14 @@ pub fn TokenFinder.find_all(self, text: [Char], keyed: KeyedText) -> List<Span> 
   known_starts = @known_prefix_starts(text, keyed)
   var tokens = List<Span>()
   for at, c in text {
-    if not c.is_digit() { continue }
+    if not unicode.is_digit(c) { continue }
     if tokens.last() is some(previous) and at < previous.end { continue }
     prefix_end = run_start(text, at, each => is_gap(each))
-    start =
-      known_starts.get(prefix_end) else @unknown_prefix_start(text, prefix_end, at) else continue
+
+    // A known prefix may also be punctuated, as in "Mel. 111" and "NGC #224".
+    marks_start = run_start(text, prefix_end, each => each is '.' | '#' | '_' or is_gap(each))
+    known_start = known_starts.get(prefix_end) else known_starts.get(marks_start)
+    start = known_start else @unknown_prefix_start(text, prefix_end, at) else continue
     tokens.push(Span { start, end: number_end(text, at) })
   }
 
@@ -85,7 +88,7 @@ fn TokenFinder.unknown_prefix_start(self, text: [Char], end: Size, number_start:
   key = key_of(word)
   if ordinary_words.any(ordinary => ordinary.bytes == key) { return none }
   is_joined = end == number_start
-  is_acronym = word.size >= 2 and word.all(c => unicode.is_upper(c))
+  is_acronym = word is not ['A'] | ['I'] and word.all(c => unicode.is_upper(c))
   if is_joined or is_acronym or @prefixes.any(prefix => is_typo_of(key, prefix)) {
     start
   } else {

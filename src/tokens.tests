@@ -21,6 +21,11 @@ test "any other word is a prefix if it's in capitals or touches the number" {
   expect tokens("NCG 224, xm31 and Kemble1") == ["NCG 224", "xm31", "Kemble1"]
 }
 
+test "near misses that can't be linked are still tokens" {
+  token = each("M.31", "Mel. 111", "NGC #224", "ngc_224", "C 14", "Ｍ３１")
+  expect tokens("saw {token}.") == [token]
+}
+
 test "a known prefix with one typo is still a prefix" {
   token = each("Mesier 31", "messiar 31", "Messierr 31", "Messeir 31", "Abel 426", "ncg 224")
   expect tokens("saw {token}.") == [token]
