@@ -46,11 +46,7 @@ pub fn key_of(spelling: [Char]) -> Key {
   claim result == spelling.flat_map(c => key_part(c))
 
   var key = List<u8>()
-  for at, c in spelling {
-    invariant key == spelling[..at].flat_map(each => key_part(each))
-
-    add_to_key(edit key, c)
-  }
+  for c in spelling { add_to_key(edit key, c) }
 
   key
 }

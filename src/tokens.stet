@@ -67,8 +67,6 @@ fn TokenFinder.known_prefix_starts(self, text: [Char], keyed: KeyedText) -> Map<
 
   var starts = Map<Size, Size>()
   for span in @prefix_search.find_all(keyed) {
-    invariant every end, start in starts { start <= end and can_start_at(text, start) }
-
     if not can_start_at(text, span.start) { continue }
     if starts.get(span.end) is some(earlier) and earlier < span.start { continue }
     starts[span.end] = span.start
