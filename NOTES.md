@@ -18,3 +18,18 @@
 5. Every designation-like token is either linked or reported as unknown, and nothing that's in the
    catalog is called unknown.
 6. An object's history has every entry that's linked to it, once, and no other.
+
+## Other rules
+- Of matches that overlap, the leftmost and then the longest wins, so "Orion Nebula" doesn't also link
+  "Orion". A designation-like token that sticks out of the winner is still linked or reported.
+- A token has all the parts of its number. "M31-33" links M31, and is also reported as unknown.
+- A no-break space, an en dash, a minus sign and invisible characters count as spaces or hyphens. A tab
+  and an em dash don't, so a designation can't run across either, or across lines.
+- Letters and digits are those of any script. Accents matter, but not how they're encoded, and ’ is '.
+- Entries are in order of date, with undated ones first, and otherwise in the order given. Times are
+  ignored. Histories are in the catalog's order, and leave out objects that weren't observed.
+- A line that's blank or has only a date isn't an entry. A log that's named twice is counted twice.
+- Unknown tokens that differ only in spaces, hyphens or case are listed as one.
+- Nothing is printed if a file isn't UTF-8, a log has a date that doesn't exist, or a designation has no
+  letter or digit. The message gives the line.
+- The report shows a tab as a space, and any other control character as U+FFFD.
