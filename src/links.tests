@@ -1,6 +1,7 @@
 import unicode
 import ./catalog { InvalidCatalog, parse }
 import ./designation { characters, text_of }
+import ./plain
 
 const sky = """
   M3
@@ -109,80 +110,35 @@ const crowded: [[Str]] = [
   ["a 1", "M3,1"],
 ]
 
-fn crowded_catalog() -> Text { crowded.map(names => names.join("|")).join("\n") }
+fn crowded_catalog() -> Text { plain.catalog_text(crowded) }
 
-fn plain_key(spelling: Str) -> Text {
-  spelling.replace(" ", "").replace("-", "").replace("É", "é").lower_ascii()
-}
-
-// Tries every end, longest first, and returns the end and the object's position.
-fn plain_match(text: [Char], start: Size) -> (Size, Size)? {
-  if text[start] is ' ' | '-' or (start > 0 and text[start - 1] is not ' ' | '-' | ',') {
-    return none
-  }
-
-  for end in reverse start + 1..text.size + 1 {
-    if text[end - 1] is ' ' | '-' or (end < text.size and text[end] is not ' ' | '-' | ',') {
-      continue
-    }
-
-    key = plain_key(text[start..end].map(c => "{c}").join(""))
-    if crowded.find_where(names => names.any(name => plain_key(name) == key)) is some(object) {
-      return (end, object)
-    }
-  }
-
-  none
-}
-
-fn expect_plain_links(linker: Linker, line: Str) {
+fn expect_plain_links(linker: Linker, rules: plain.Rules, line: Str) {
   text = line.char_list()
   links = linker.link(text)
-  tokens = linker.tokens.find_all(text, KeyedText(text))
-  var expected = List<(Span, Int)>(), start: Size = 0
-  while start < text.size {
-    if plain_match(text, start) is some((end, object)) {
-      expected.push((Span { start, end }, object))
-      start = end
-    } else {
-      start += 1
-    }
-  }
-
-  loose = tokens.filter(token => {
-    not expected.any(((span, _)) => span.start <= token.start and token.end <= span.end)
-  })
-
-  var expected_unknown = List<Span>()
-  for token in loose {
-    key = plain_key(text[token.start..token.end].map(c => "{c}").join(""))
-    match crowded.find_where(names => names.any(name => plain_key(name) == key)) {
-      some(object) => expected.push((token, object))
-      none => expected_unknown.push(token)
-    }
-  }
-
-  expected.sort_by(((span, _)) => span.start)
-  var objects = List<Int>()
-  for (_, object) in expected { _ = objects.push_unique(object) }
-  expect links.mentions.map(mention => (mention.span, Int(mention.object))) == expected
-  expect links.objects.map(object => Int(object)) == objects
-  expect links.unknown == expected_unknown
+  expected = rules.link(text)
+  expect links.mentions.map(mention => (mention.span, Int(mention.object))) == expected.mentions
+  expect links.objects.map(object => Int(object)) == expected.objects
+  expect links.unknown == expected.unknown
+  expect links.doubts.map(doubt => {
+    (doubt.mention.span, Int(doubt.mention.object), Int(doubt.passed_over))
+  }) == expected.doubts
 }
 
 test "agrees with a plain search" (pieces: List<Piece>) {
-  expect_plain_links(Linker(parse(crowded_catalog())), pieces.map(piece => piece.text).join(""))
+  line = pieces.map(piece => piece.text).join("")
+  expect_plain_links(Linker(parse(crowded_catalog())), plain.Rules(crowded), line)
 }
 
 test "agrees with a plain search on every text of four pieces" {
   set_time_limit(120s)
   linker = Linker(parse(crowded_catalog()))
+  rules = plain.Rules(crowded)
   var lines: List<Text> = [""]
   for _ in 0..4 {
     lines = lines.flat_map(line => Piece.all.map(piece => "{line}{piece.text}"))
   }
 
-  for line in lines { expect_plain_links(linker, line) }
+  for line in lines { expect_plain_links(linker, rules, line) }
 }
 
 table Gap | text: Str {
@@ -196,7 +152,7 @@ test "any respelling of a designation names its object alone" (changes: [(Gap, B
   names = crowded[each(0..crowded.size)]
   for name in names {
     var spelling = ""
-    for at, c in plain_key(name).char_list() {
+    for at, c in plain.key(name.char_list()).char_list() {
       (gap, is_capital) = changes[at]
       spelling.add("{gap.text}{if is_capital { unicode.upper_char(c) } else { c }}")
     }

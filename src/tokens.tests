@@ -1,4 +1,5 @@
 import ./designation { characters, text_of }
+import ./plain
 
 fn tokens(line: Str, designations: [Str] = []) -> List<Text> {
   finder = TokenFinder(designations.map(spelling => key_of(characters(spelling))))
@@ -53,4 +54,84 @@ test "ordinary numbers aren't tokens" {
 
 test "the catalog can make an ordinary word a prefix" {
   expect tokens("ISO 800", ["ISO 1"]) == ["ISO 800"]
+}
+
+test "each common prefix makes a token, and no ordinary word does" {
+  finder = TokenFinder([])
+  expect finder.prefixes.map(prefix => prefix.utf8_lossy()) == plain.Rules([]).prefixes
+  for word in plain.ordinary_words.words() { expect tokens("{word}8 {word.upper_ascii()} 8") == [] }
+  for prefix in plain.Rules([]).prefixes { expect tokens("saw {prefix} 8.") == ["{prefix} 8"] }
+}
+
+// The tests below compare with the plain version. There's a piece for each way that a word can be a
+// prefix or fail to be one, and for each kind of character that can come next to a number.
+table Piece    | text: Str {
+  common       | "m"
+  common_start | "ng"
+  common_end   | "c"
+  common_digit | "3C"
+  common_mark  | "bd+"
+  from_catalog | "King"
+  accented     | "É"
+  swapped      | "ncg"
+  mistyped     | "Abel"
+  capital      | "Q"
+  article      | "A"
+  ordinary     | "ISO"
+  word         | "saw"
+  digit        | "1"
+  space        | " "
+  no_break     | "\u{a0}"
+  hyphen       | "-"
+  en_dash      | "–"
+  dot          | "."
+  hash         | "#"
+  underscore   | "_"
+  plus         | "+"
+  comma        | ","
+}
+
+const own_names: plain.Names = [["King 1"], ["saw King 2"], ["1 é 3"], ["Q.7"], ["1 saw"]]
+
+fn own_finder() -> TokenFinder {
+  TokenFinder(own_names.map(names => key_of(characters(names[0]))))
+}
+
+fn expect_plain_tokens(finder: TokenFinder, rules: plain.Rules, line: Str) {
+  text = line.char_list()
+  expect (line, finder.find_all(text, KeyedText(text))) == (line, rules.tokens(text))
+}
+
+test "agrees with the plain version" (runs: List<(List<Piece>, Bool)>) {
+  line = runs.map(((pieces, is_spaced)) => {
+    pieces.map(piece => piece.text).join("") + if is_spaced { " 1" } else { "1" }
+  })
+
+  expect_plain_tokens(own_finder(), plain.Rules(own_names), line.join(""))
+}
+
+test "agrees with the plain version on any three pieces before a number, or around it" {
+  set_time_limit(120s)
+  finder = own_finder()
+  rules = plain.Rules(own_names)
+  for a in Piece.all {
+    for b in Piece.all {
+      for c in Piece.all {
+        expect_plain_tokens(finder, rules, "{a.text}{b.text}{c.text}1")
+        expect_plain_tokens(finder, rules, "{a.text}1{b.text}{c.text}")
+      }
+    }
+  }
+}
+
+test "a typo is what the plain version calls one, for every short word of three letters" {
+  var words: List<Text> = [""]
+  for _ in 0..7 {
+    words = [""] + words.flat_map(word => ["{word}a", "{word}b", "{word}c"])
+  }
+
+  prefix = each("ab", "abc", "aab", "abca", "abcab", "abbca", "aabcca")
+  for word in words.filter(other => other != prefix) {
+    expect (word, is_typo_of(word, prefix)) == (word, plain.is_one_typo(word, prefix))
+  }
 }

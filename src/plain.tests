@@ -1,0 +1,177 @@
+// A slow, plain version of the rules in README.md and NOTES.md, for tests to compare with. It calls
+// none of the program's functions, and only knows the characters that those tests use.
+import ./designation { Span }
+
+// Each object's designations.
+pub type Names = [[Str]]
+
+pub fn catalog_text(objects: Names) -> Text { objects.map(names => names.join("|")).join("\n") }
+
+pub fn written(text: [Char]) -> Text { text.map(c => "{c}").join("") }
+
+pub fn key(text: [Char]) -> Text {
+  written(text.filter(c => not is_gap(c))).replace("É", "é").lower_ascii()
+}
+
+fn is_gap(c: Char) -> Bool { c is ' ' | '-' | '\u{a0}' | '–' }
+
+fn is_capital(c: Char) -> Bool { c is 'A'..='Z' | 'É' }
+
+fn is_letter(c: Char) -> Bool { is_capital(c) or c is 'a'..='z' | 'é' }
+
+fn is_in_word(text: [Char], at: Int) -> Bool {
+  text.get(at) is some(c) and (is_letter(c) or c.is_digit())
+}
+
+const common_prefixes = """
+  m messier ngc ic ugc pgc eso mcg hcg hickson arp abell caldwell herschel barnard ldn lbn vdb sh
+  sharpless pk collinder cr melotte mel trumpler tr berkeley stock palomar terzan markarian mrk hd
+  hr hip sao tyc bd bd+ gj gliese struve stf sn c/ 3c 4c psrb psrj 2massj sdssj gaiadr
+  """
+pub const ordinary_words = "iso sqm nelm fov fwhm mag alt az ra dec pa ut utc gmt jd mjd stack f x"
+
+pub type Rules { owners: Map<Text, Int>, pub readonly prefixes: List<Text> }
+
+pub fn Rules.new(objects: Names) -> Rules {
+  var owners = Map<Text, Int>(), prefixes = List<Text>()
+  for prefix in common_prefixes.words() { prefixes.push(prefix) }
+  for object, names in objects {
+    for name in names {
+      chars = key(name.char_list()).char_list()
+      owners[written(chars)] = object
+      for at, c in chars {
+        if not c.is_digit() or not chars[..at].any(each => is_letter(each)) { continue }
+        prefixes.push(written(chars[..at]))
+        break
+      }
+    }
+  }
+
+  Rules { owners, prefixes }
+}
+
+// Tries a token at each digit that isn't in the last one.
+pub fn Rules.tokens(self, text: [Char]) -> List<Span> {
+  var tokens = List<Span>(), end: Size = 0
+  for at, c in text {
+    if at < end or not c.is_digit() { continue }
+    start = @prefix_before(text[..at]) else continue
+    end = at
+    while is_in_word(text, end) or text[end..] is ['+' | '.' | '-' | '–', '0'..='9', ..] {
+      end += 1
+    }
+
+    tokens.push(Span { start, end })
+  }
+
+  tokens
+}
+
+// Where the prefix starts, if `before` ends with one and then any gaps.
+fn Rules.prefix_before(self, before: [Char]) -> Size? {
+  var spaced = before
+  while spaced.last() is some(c) and is_gap(c) { spaced = spaced[..spaced.size - 1] }
+  var marked = spaced
+  while marked.last() is some(c) and (is_gap(c) or c is '.' | '#' | '_') {
+    marked = marked[..marked.size - 1]
+  }
+
+  for head in [spaced, marked] {
+    for start in 0..head.size {
+      if is_gap(head[start]) or is_in_word(head, start - 1) { continue }
+      if @prefixes.has(key(head[start..])) { return start }
+    }
+  }
+
+  for start in 0..spaced.size {
+    word = spaced[start..]
+    if is_in_word(spaced, start - 1) or not word.all(c => is_letter(c)) { continue }
+    lower = key(word)
+    if ordinary_words.words().any(ordinary => ordinary == lower) { return none }
+    if spaced.size == before.size { return start }
+    if word.all(c => is_capital(c)) and written(word) != "A" and written(word) != "I" {
+      return start
+    }
+
+    if @prefixes.any(prefix => is_one_typo(lower.bytes, prefix.bytes)) { return start }
+  }
+
+  none
+}
+
+// Tries each slip at each place. In a prefix of three or four letters, only a swap counts.
+pub fn is_one_typo(typed: [u8], meant: [u8]) -> Bool {
+  if meant.size < 3 { return false }
+  for at in 1..meant.size {
+    var swapped = copy meant
+    swapped.swap(at - 1, at)
+    if swapped == typed and typed != meant { return true }
+  }
+
+  if meant.size < 5 { return false }
+  for at in 0..max(typed.size, meant.size) {
+    if without(typed, at) == meant or typed == without(meant, at) { return true }
+    if typed.size == meant.size and without(typed, at) == without(meant, at) { return true }
+  }
+
+  false
+}
+
+fn without(bytes: [u8], at: Size) -> List<u8> {
+  if at < bytes.size { concat([bytes[..at], bytes[at + 1..]]) } else { copy bytes }
+}
+
+// The end and the object of each designation that starts here, with the longest first.
+pub fn Rules.readings(self, text: [Char], start: Size) -> List<(Size, Int)> {
+  var readings = List<(Size, Int)>()
+  if is_gap(text[start]) or is_in_word(text, start - 1) { return readings }
+  for end in reverse start + 1..text.size + 1 {
+    if is_gap(text[end - 1]) or is_in_word(text, end) { continue }
+    if @owners.get(key(text[start..end])) is some(object) { readings.push((end, object)) }
+  }
+
+  readings
+}
+
+pub data Outcome {
+  mentions: List<(Span, Int)> = [],
+  objects: List<Int> = [],
+  unknown: List<Span> = [],
+  doubts: List<(Span, Int, Int)> = [],  // a mention, and the object that it passed over
+}
+
+pub fn Rules.link(self, text: [Char]) -> Outcome {
+  var outcome = Outcome {}, start: Size = 0
+  while start < text.size {
+    readings = @readings(text, start)
+    (end, object) = readings.first() else {
+      start += 1
+      continue
+    }
+
+    span = Span { start, end }
+    outcome.mentions.push((span, object))
+    for (other_end, other) in readings.reversed() {
+      if other != object and text[other_end - 1].is_digit() {
+        outcome.doubts.push((span, object, other))
+      }
+    }
+
+    start = end
+  }
+
+  loose = @tokens(text).filter(token => {
+    not outcome.mentions.any(((span, _)) => span.start <= token.start and token.end <= span.end)
+  })
+
+  for token in loose {
+    match @owners.get(key(text[token.start..token.end])) {
+      some(object) => outcome.mentions.push((token, object))
+      none => outcome.unknown.push(token)
+    }
+  }
+
+  outcome.mentions.sort_by(((span, _)) => span.start)
+  for (_, object) in outcome.mentions { _ = outcome.objects.push_unique(object) }
+  outcome
+}
