@@ -1,5 +1,7 @@
 // These tests run the real main on a simulated machine.
+import random
 import server/scenarios { CommandResult, run_command, write_file }
+import ./plain
 
 const sky = "M3 | NGC 5272\nM31 | Messier 31 | NGC 224 | Andromeda Galaxy\nNGC 22\n"
 const october = "2026-10-03 M 31 (NGC 224), then m-3\nclouds\n"
@@ -88,4 +90,76 @@ test "control characters don't reach the terminal" with scenarios {
     report = run_command("odd -", input: "M3 \u{1b}[2J").stdout
     expect report.contains("\u{fffd}[2J") and not report.contains("\u{1b}")
   })
+}
+
+// The tests below compare the whole report with the plain version's.
+const objects: plain.Names = [
+  ["M3", "NGC 5272"],
+  ["M31", "NGC 224", "Andromeda Galaxy"],
+  ["Never Seen"],
+  ["NGC 22"],
+  ["Leo A"],
+  ["A 1367"],
+]
+
+table Phrase  | text: Str {
+  m3          | "m-3"
+  m31         | "M 31"
+  m31_again   | "andromeda galaxy"
+  ngc22       | "NGC22"
+  doubtful    | "M3 1 hour"
+  overlapping | "Leo A 1367"
+  partly      | "M31-33"
+  unknown     | "NGC 2244"
+  respelled   | "ngc-2244"
+  mistyped    | "Mesier 3"
+  nothing     | "clouds"
+}
+
+table Day  | date: Str {
+  same     | ""
+  far_off  | "9999-12-31"
+  new_year | "2027-01-01"
+  december | "2026-12-31"
+  autumn   | "2026-09-30"
+}
+
+data Line { day: Day, phrases: List<Phrase> }
+
+fn expect_plain_report(files: [List<Line>]) {
+  var entries = List<plain.Entry>(), command = "catalog"
+  write_file("catalog", plain.catalog_text(objects))
+  for number, lines in files {
+    var content = "", date = ""
+    for at, line in lines {
+      text = line.phrases.map(phrase => phrase.text).join(", ")
+      content.add("{line.day.date} {text}\n")
+      if line.day is not :same { date = line.day.date }
+      if text.is_empty() { continue }
+      entries.push(plain.Entry { date, place: "log{number}:{at + 1}", text })
+    }
+
+    write_file("log{number}", content)
+    command.add(" log{number}")
+  }
+
+  expect run_command(command) == CommandResult { stdout: plain.report(objects, entries) }
+}
+
+test "the report is the plain version's" (first: List<Line>, second: List<Line>) with scenarios {
+  with_tool(() => expect_plain_report([first, second]))
+}
+
+// Generated logs are short, and wouldn't show a list that's cut off or a sort that's only stable
+// while it's small.
+test "so is the report of a long season" with scenarios {
+  var rng = random.new(2027)
+  files = List.filled_by(3, _ => {
+    List.filled_by(300, _ => Line {
+      day: if rng.below(10) == 0 { Day.all[rng.below(Day.all.size)] } else { :same },
+      phrases: List.filled_by(rng.below(5), _ => Phrase.all[rng.below(Phrase.all.size)]),
+    })
+  })
+
+  with_tool(() => expect_plain_report(files))
 }

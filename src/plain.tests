@@ -175,3 +175,54 @@ pub fn Rules.link(self, text: [Char]) -> Outcome {
   for (_, object) in outcome.mentions { _ = outcome.objects.push_unique(object) }
   outcome
 }
+
+pub data Entry { date: Text, place: Text, text: Text }  // An undated entry's date is empty.
+
+// The whole report. The entries are in the order that they were given.
+pub fn report(objects: Names, given: [Entry]) -> Text {
+  rules = Rules(objects)
+  dates = Set.of(given.map(entry => entry.date)).keys().sorted()
+  entries = dates.flat_map(date => given.filter(entry => entry.date == date))
+  var listed = List<Text>(), doubts = List<Text>(), histories = objects.map(_ => List<Text>())
+  var unknown = List<(Text, List<Text>)>()
+  for entry in entries {
+    text = entry.text.char_list()
+    outcome = rules.link(text)
+    label = "{if entry.date.is_empty() { "undated   " } else { entry.date[..] }}  {entry.place}"
+    names = outcome.objects.map(object => objects[object][0]).join(" | ")
+    listed.push("  {label}  {if names.is_empty() { "(no object)" } else { names[..] }}\n")
+    for object in outcome.objects { histories[object].push("    {label}  {entry.text}\n") }
+    var seen = Set<Text>()
+    for span in outcome.unknown {
+      token = text[span.start..span.end]
+      if seen.has(key(token)) { continue }
+      seen.add(key(token))
+      match unknown.find_where(((first, _)) => key(first.char_list()) == key(token)) {
+        some(at) => unknown[at].1.push(entry.place)
+        none => unknown.push((written(token), [entry.place]))
+      }
+    }
+
+    for (span, object, other) in outcome.doubts {
+      reading = "was read as {objects[object][0]}, not {objects[other][0]}"
+      doubts.push("  {entry.place}  \"{written(text[span.start..span.end])}\" {reading}\n")
+    }
+  }
+
+  var page = "Entries ({given.size})\n{listed.join("")}"
+  observed = histories.count(history => not history.is_empty())
+  page.add("\nObjects observed ({observed} of {objects.size})\n")
+  for object, history in histories {
+    if history.is_empty() { continue }
+    count = if history.size == 1 { "1 entry" } else { "{history.size} entries" }
+    page.add("  {objects[object][0]} ({count})\n{history.join("")}")
+  }
+
+  page.add("\nUnknown designations ({unknown.size})\n")
+  for (spelling, places) in unknown { page.add("  {spelling}  {places.join(", ")}\n") }
+  if not doubts.is_empty() {
+    page.add("\nLinks to check ({doubts.size})\n{doubts.join("")}")
+  }
+
+  page
+}
