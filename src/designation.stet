@@ -26,8 +26,9 @@ pub fn is_gap(c: Char) -> Bool {
   c.is_space() or c is '\u{2010}'..='\u{2013}' | '\u{2212}' or unicode.is_default_ignorable(c)
 }
 
+// Accents are split off, since a letter such as ΰ is one character and its capital is two.
 fn folded(c: Char) -> Key {
-  if c == '’' { ['\''] } else { unicode.fold_full("{c}").into_bytes() }
+  if c == '’' { ['\''] } else { unicode.nfd(unicode.fold_full("{c}")).into_bytes() }
 }
 
 spec fn key_part(c: Char) -> [u8] {

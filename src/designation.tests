@@ -23,6 +23,30 @@ test "case, accents and apostrophes can be typed either way" {
   expect key("Bode’s") == key("Bode's")
 }
 
+test "a letter whose capital has a separate accent keeps its key" {
+  expect key("Ταΰγετος") == key("ΤΑΥ\u{308}\u{301}ΓΕΤΟΣ")
+}
+
+// The capital of the Turkish ı is I, which can't be both that and i.
+test "no other character's key changes with its case or its encoding" {
+  set_time_limit(120s)
+  var changed = ""
+  for code in 0..0x2_0000 {
+    c = Char.of(u32(code)) else continue
+    spelling = "{c}"
+    forms = [
+      unicode.upper(spelling),
+      unicode.lower(spelling),
+      "{unicode.title_char(c)}",
+      unicode.nfd(spelling),
+    ]
+
+    if forms.any(form => form != spelling and key(form) != key(spelling)) { changed.push_char(c) }
+  }
+
+  expect changed == "ı"
+}
+
 test "letters and digits of any script leave no boundary" {
   text = characters(each("aMa", "1M1", "éMé", "星M星", "٣M٣"))
   expect not can_start_at(text, 1) and not can_end_at(text, 2)

@@ -15,6 +15,11 @@ pub fn KeyedText.new(text: [Char]) -> KeyedText {
   KeyedText { key, origins }
 }
 
+// One character can add several letters to a key, as ß does, or a letter and an accent.
+fn KeyedText.is_between_characters(self, at: Size) -> Bool {
+  at == 0 or at == @origins.size or @origins[at - 1] != @origins[at]
+}
+
 pub type KeySearch { searcher: multi_search.Searcher }
 
 // The search tables would take more than four gigabytes.
@@ -34,7 +39,9 @@ pub fn KeySearch.find_all(self, text: KeyedText) -> List<Span> {
   var spans = List<Span>()
   @searcher.each_end(text.key, (end, index) => {
     start = end - Int(@searcher.needle_size(index))
-    spans.push(Span { start: text.origins[start], end: text.origins[end - 1] + 1 })
+    if text.is_between_characters(start) and text.is_between_characters(end) {
+      spans.push(Span { start: text.origins[start], end: text.origins[end - 1] + 1 })
+    }
   })
 
   spans

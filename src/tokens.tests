@@ -52,6 +52,10 @@ test "ordinary numbers aren't tokens" {
     == []
 }
 
+test "part of a character isn't a prefix" {
+  expect tokens(each("à 22h", "Maß 3"), ["A 1367", "Mas 1"]) == []
+}
+
 test "the catalog can make an ordinary word a prefix" {
   expect tokens("ISO 800", ["ISO 1"]) == ["ISO 800"]
 }
