@@ -26,7 +26,8 @@
 - A no-break space, an en dash, a minus sign and invisible characters count as spaces or hyphens. A tab
   and an em dash don't, so a designation can't run across either, or across lines.
 - Letters and digits are those of any script. Accents matter, but not how they're encoded, and ’ is '.
-  The Turkish ı and İ aren't cases of i.
+  The Turkish ı and İ aren't cases of i. An accent or a vowel sign is part of its word, so it's no
+  boundary.
 - Entries are in order of date, with undated ones first, and otherwise in the order given. Times are
   ignored. Histories are in the catalog's order, and leave out objects that weren't observed.
 - A line that's blank or has only a date isn't an entry. A log that's named twice is counted twice.

@@ -19,6 +19,13 @@ pub fn is_alphanumeric(c: Char) -> Bool {
   unicode.is_letter(c) or unicode.is_digit(c)
 }
 
+// An accent or a vowel sign belongs to the letter before it, even where the two can't be composed.
+pub fn is_accent(c: Char) -> Bool {
+  Int(c) >= 128 and unicode.category(c) is :nonspacing_mark | :spacing_mark and not is_gap(c)
+}
+
+pub fn is_in_word(c: Char) -> Bool { is_alphanumeric(c) or is_accent(c) }
+
 // A gap is a space or a hyphen, including those that a word processor puts in their place. A tab
 // isn't one, since it separates columns, and nor is an em dash, which separates clauses.
 pub fn is_gap(c: Char) -> Bool {
@@ -66,16 +73,14 @@ pub proof fn case_never_matters(a: [Char], b: [Char]) {
   claim key_of(a) == key_of(b)
 }
 
-pub fn can_start_at(text: [Char], at: Size) -> Bool { at == 0 or not is_alphanumeric(text[at - 1]) }
+pub fn can_start_at(text: [Char], at: Size) -> Bool { at == 0 or not is_in_word(text[at - 1]) }
 
-pub fn can_end_at(text: [Char], at: Size) -> Bool {
-  at == text.size or not is_alphanumeric(text[at])
-}
+pub fn can_end_at(text: [Char], at: Size) -> Bool { at == text.size or not is_in_word(text[at]) }
 
 pub spec fn stands_alone(text: [Char], span: Span) -> Bool {
   span.end <= text.size
-    and (span.start == 0 or not is_alphanumeric(text[span.start - 1]))
-    and (span.end == text.size or not is_alphanumeric(text[span.end]))
+    and (span.start == 0 or not is_in_word(text[span.start - 1]))
+    and (span.end == text.size or not is_in_word(text[span.end]))
 }
 
 pub fn text_of(chars: [Char]) -> Text {

@@ -53,7 +53,12 @@ test "letters and digits of any script leave no boundary" {
   expect can_start_at(text, 0) and can_end_at(text, 3)
 }
 
+test "nor does an accent or a vowel sign that can't be composed with its letter" {
+  text = characters(each("\u{308}M\u{308}", "ाMा"))
+  expect not can_start_at(text, 1) and not can_end_at(text, 2)
+}
+
 test "anything else is a boundary" {
-  text = characters(each(" M ", "(M)", "_M_", "-M-", "“M”"))
+  text = characters(each("\u{20e3}M\u{fe0f}", " M ", "(M)", "_M_", "-M-", "“M”"))
   expect can_start_at(text, 1) and can_end_at(text, 2)
 }

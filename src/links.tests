@@ -36,6 +36,10 @@ test "a match counts only at boundaries" {
   expect linked("NGC 22, NGC 224") == "NGC 22, M31"
 }
 
+test "a designation isn't found inside a word that goes on with an accent or a vowel sign" {
+  expect linked(each("Orion\u{308}", "x\u{301}M3", "रामायण"), sky + "\nराम") == ""
+}
+
 test "a longer match that fails its boundary doesn't hide a shorter one" {
   expect linked("M3 10x50") == "M3"
   expect linked("Orion nebulae") == "Orion"

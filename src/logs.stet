@@ -1,7 +1,7 @@
 // An observing log: an entry on each line. A date at the start of a line holds until the next one.
 import time
 import unicode
-import ./designation { is_alphanumeric }
+import ./designation { is_in_word }
 
 // The text doesn't include the date, whose digits could be taken for part of a designation.
 pub data Entry { log_name: Text, line_number: Int, date: time.Date?, text: Text }
@@ -43,5 +43,5 @@ fn cut_date(line: Str) -> (Str, Str)? {
   if rest.bytes is ['T', '0'..='9', '0'..='9', ':', ..] { return (date, rest[1..]) }
 
   // Cutting between two letters or digits would make a boundary that the line doesn't have.
-  if rest.chars.first() is some(next) and is_alphanumeric(next) { none } else { (date, rest) }
+  if rest.chars.first() is some(next) and is_in_word(next) { none } else { (date, rest) }
 }

@@ -1,7 +1,7 @@
 // Finds the tokens that look like designations: a prefix and then a number, as in "NGC 9999".
 import unicode
 import ./designation {
-  Key, Span, can_end_at, can_start_at, is_alphanumeric, is_gap, key_of, stands_alone,
+  Key, Span, can_end_at, can_start_at, is_accent, is_gap, is_in_word, key_of, stands_alone,
 }
 import ./search { KeySearch, KeyedText }
 
@@ -80,13 +80,13 @@ fn TokenFinder.known_prefix_starts(self, text: [Char], keyed: KeyedText) -> Map<
 fn TokenFinder.unknown_prefix_start(self, text: [Char], end: Size, number_start: Size) -> Size? {
   claim if result is some(start) { start <= end and can_start_at(text, start) }
 
-  start = run_start(text, end, c => unicode.is_letter(c))
+  start = run_start(text, end, c => unicode.is_letter(c) or is_accent(c))
   if start == end or not can_start_at(text, start) { return none }
   word = text[start..end]
   key = key_of(word)
   if ordinary_words.any(ordinary => ordinary.bytes == key) { return none }
   is_joined = end == number_start
-  is_acronym = word is not ['A'] | ['I'] and word.all(c => unicode.is_upper(c))
+  is_acronym = word is not ['A'] | ['I'] and word.all(c => unicode.is_upper(c) or is_accent(c))
   if is_joined or is_acronym or @prefixes.any(prefix => is_typo_of(key, prefix)) {
     start
   } else {
@@ -127,7 +127,7 @@ fn number_end(text: [Char], start: Size) -> Size {
   claim start <= result <= text.size and can_end_at(text, result)
 
   var end = start
-  while end < text.size and (is_alphanumeric(text[end]) or joins_parts(text, end)) { end += 1 }
+  while end < text.size and (is_in_word(text[end]) or joins_parts(text, end)) { end += 1 }
   end
 }
 

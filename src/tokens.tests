@@ -52,6 +52,11 @@ test "ordinary numbers aren't tokens" {
     == []
 }
 
+test "a token takes in its accents" {
+  token = each("x\u{301}m31", "M31\u{301}")
+  expect tokens("saw {token}.") == [token]
+}
+
 test "part of a character isn't a prefix" {
   expect tokens(each("à 22h", "Maß 3"), ["A 1367", "Mas 1"]) == []
 }
