@@ -20,19 +20,25 @@ const ordinary_words: [Str] = [
   "jd", "mjd", "stack", "f", "x",
 ]
 
-pub type TokenFinder { prefixes: List<Key>, prefix_search: KeySearch }
+pub type TokenFinder { prefixes: List<List<Char>>, prefix_search: KeySearch }
 
 pub fn TokenFinder.new(catalog_keys: [Key]) -> TokenFinder {
   var prefixes = Set.of(common_prefixes.map(prefix => copy prefix.bytes))
   prefixes.extend(catalog_keys.filter_map(key => prefix_of(key)))
-  TokenFinder { prefixes: prefixes.keys(), prefix_search: KeySearch(prefixes.keys()) }
+  keys = prefixes.keys()
+  TokenFinder {
+    prefixes: keys.map(key => text_in(key).char_list()),
+    prefix_search: KeySearch(keys),
+  }
 }
+
+fn text_in(key: Key) -> Str { key.utf8() else panic("a key is UTF-8") }
 
 // A designation's prefix ends at the first digit that follows a letter, so that of "3C 273" is
 // "3c".
 fn prefix_of(key: Key) -> Key? {
   var has_letter = false
-  for (at, c) in unicode.char_indices(key.utf8() else panic("a key is UTF-8")) {
+  for (at, c) in unicode.char_indices(text_in(key)) {
     if has_letter and c.is_digit() { return copy key[..at] }
     if unicode.is_letter(c) { has_letter = true }
   }
@@ -87,16 +93,14 @@ fn TokenFinder.unknown_prefix_start(self, text: [Char], end: Size, number_start:
   if ordinary_words.any(ordinary => ordinary.bytes == key) { return none }
   is_joined = end == number_start
   is_acronym = word is not ['A'] | ['I'] and word.all(c => unicode.is_upper(c) or is_accent(c))
-  if is_joined or is_acronym or @prefixes.any(prefix => is_typo_of(key, prefix)) {
-    start
-  } else {
-    none
-  }
+  if is_joined or is_acronym { return start }
+  typed = text_in(key).char_list()
+  if @prefixes.any(prefix => is_typo_of(typed, prefix)) { start } else { none }
 }
 
 // A short prefix is one letter away from too many words, as SAO is from "saw", so there only a swap
 // counts.
-fn is_typo_of(word: [u8], prefix: [u8]) -> Bool {
+fn is_typo_of(word: [Char], prefix: [Char]) -> Bool {
   if prefix.size < 3 or (word.size - prefix.size).abs() > 1 { return false }
   var same = 0
   while same < min(word.size, prefix.size) and word[same] == prefix[same] { same += 1 }

@@ -33,6 +33,11 @@ test "a known prefix with one typo is still a prefix" {
   expect tokens("Kembel 1", ["Kemble 2"]) == ["Kembel 1"]
 }
 
+test "a typo is one character, however many bytes that takes" {
+  token = each("Мессе 31", "Месьсе 31", "Мессяе 31", "Bootes 2")
+  expect tokens("saw {token}.", ["Мессье 1", "Boötes 1"]) == [token]
+}
+
 test "a word that's further from a prefix isn't one" {
   expect tokens(each("Mesiar 31", "saw 3", "are 3", "his 8", "stack 30")) == []
 }
@@ -67,7 +72,7 @@ test "the catalog can make an ordinary word a prefix" {
 
 test "each common prefix makes a token, and no ordinary word does" {
   finder = TokenFinder([])
-  expect finder.prefixes.map(prefix => prefix.utf8_lossy()) == plain.Rules([]).prefixes
+  expect finder.prefixes.map(prefix => text_of(prefix)) == plain.Rules([]).prefixes
   for word in plain.ordinary_words.words() { expect tokens("{word}8 {word.upper_ascii()} 8") == [] }
   for prefix in plain.Rules([]).prefixes { expect tokens("saw {prefix} 8.") == ["{prefix} 8"] }
 }
@@ -141,6 +146,7 @@ test "a typo is what the plain version calls one, for every short word of three 
 
   prefix = each("ab", "abc", "aab", "abca", "abcab", "abbca", "aabcca")
   for word in words.filter(other => other != prefix) {
-    expect (word, is_typo_of(word, prefix)) == (word, plain.is_one_typo(word, prefix))
+    expect (word, is_typo_of(word.char_list(), prefix.char_list()))
+      == (word, plain.is_one_typo(word, prefix))
   }
 }
