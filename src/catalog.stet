@@ -8,6 +8,7 @@ pub type ObjectId = index of Catalog.objects
 pub data Object { name: Text, line_number: Int }
 
 pub type Catalog { pub readonly objects: List<Object>, owners: Map<Key, ObjectId> }
+  claim every _, object in @owners { Int(object) < @objects.size }
 
 pub type Mistake = no_letter_or_digit | taken_by(Object)
 pub data Problem { line_number: Int, spelling: Text, mistake: Mistake }
@@ -22,38 +23,178 @@ pub fn Problem.message(self) -> Text {
 
 const separators = ascii_set("|\t")
 
+// A comment has none.
+fn spellings_on(line: Str) -> List<Str> {
+  if unicode.trim(line).starts_with("#") { return [] }
+  line.split_in(separators).map(cell => unicode.trim(cell)).filter(cell => not cell.is_empty())
+}
+
 // Fails with every problem in the text, so that the keeper can mend them all at once.
 pub fn parse(text: Str) -> Catalog {
-  var catalog = Catalog { objects: [], owners: Map() }, problems = List<Problem>()
-  for index, line in text.lines() {
-    if unicode.trim(line).starts_with("#") { continue }
-    spellings =
-      line.split_in(separators).map(cell => unicode.trim(cell)).filter(cell => not cell.is_empty())
-    name = spellings.first() else continue
-    line_number = index + 1
-    catalog.objects.push(Object { name, line_number })
-    object = ObjectId.at(catalog.objects, catalog.objects.size - 1)
-    for spelling in spellings {
-      catalog.add_designation(characters(spelling), object) catch mistake {
-        problems.push(Problem { line_number, spelling, mistake })
+  spec lines = text.lines()
+
+  // Each designation names the object of its own line.
+  claim if succeeds {
+    every index, line in lines {
+      every spelling in spellings_on(line) {
+        not is_unusable(characters(spelling))
+          and result.owner(key_of(characters(spelling))) is some(object)
+          and object.line_number == index + 1
+          and object.name == spellings_on(line)[0]
       }
     }
+  }
+
+  // Nothing else names an object.
+  claim if succeeds {
+    every key: Key {
+      if result.owner(key) is some(object) {
+        lines.get(object.line_number - 1) is some(line)
+          and any spelling in spellings_on(line) { key_of(characters(spelling)) == key }
+      }
+    }
+  }
+
+  // No designation names two objects: the text is refused just when one is on two lines, or is
+  // unusable.
+  claim fails == any j in 0..lines.size {
+    any spelling in spellings_on(lines[j]) {
+      is_unusable(characters(spelling)) or any i in 0..j {
+        any other in spellings_on(lines[i]) {
+          key_of(characters(other)) == key_of(characters(spelling))
+        }
+      }
+    }
+  }
+
+  var catalog = Catalog { objects: [], owners: Map() }, problems = List<Problem>()
+  for index, line in text.lines() {
+    invariant if problems.is_empty() {
+      every i in 0..index {
+        every spelling in spellings_on(lines[i]) {
+          not is_unusable(characters(spelling))
+            and catalog.owner(key_of(characters(spelling))) is some(object)
+            and object.line_number == i + 1
+            and object.name == spellings_on(lines[i])[0]
+        }
+      }
+    }
+
+    invariant every key: Key {
+      if catalog.owner(key) is some(object) {
+        1 <= object.line_number <= index
+          and any spelling in spellings_on(lines[object.line_number - 1]) {
+            key_of(characters(spelling)) == key
+          }
+      }
+    }
+
+    invariant problems.is_empty() or any j in 0..index {
+      any spelling in spellings_on(lines[j]) {
+        is_unusable(characters(spelling)) or any i in 0..j {
+          any other in spellings_on(lines[i]) {
+            key_of(characters(other)) == key_of(characters(spelling))
+          }
+        }
+      }
+    }
+
+    catalog.add_object(spellings_on(line), index + 1, edit problems)
   }
 
   if not problems.is_empty() { fail InvalidCatalog { problems } }
   catalog
 }
 
+// Adds the object of one line, if it has any spellings.
+fn Catalog.add_object(edit self, spellings: [Str], line_number: Int, edit problems: List<Problem>) {
+  claim problems.size >= old problems.size
+  claim every key: Key {
+    if (old self).owner(key) is some(first) { @owner(key) == first }
+  }
+
+  claim every key: Key {
+    if (old self).owner(key) is none and @owner(key) is some(object) {
+      object.line_number == line_number
+        and any spelling in spellings { key_of(characters(spelling)) == key }
+    }
+  }
+
+  claim if problems.size == old problems.size {
+    every spelling in spellings {
+      not is_unusable(characters(spelling))
+        and @owner(key_of(characters(spelling))) is some(object)
+        and object.line_number == line_number
+        and object.name == spellings[0]
+    }
+  }
+
+  claim if problems.size > old problems.size {
+    any spelling in spellings {
+      is_unusable(characters(spelling))
+        or (old self).owner(key_of(characters(spelling))) is not none
+    }
+  }
+
+  name = spellings.first() else return
+  @objects.push(Object { name, line_number })
+  object = ObjectId.at(@objects, @objects.size - 1)
+  for at, spelling in spellings {
+    invariant @objects == old @objects + [Object { name, line_number }]
+    invariant problems.size >= old problems.size
+    invariant every known, first in old @owners { @owners.get(known) == first }
+    invariant every key, owner in @owners {
+      (old @owners).has(key)
+        or (owner == object and any each in spellings { key_of(characters(each)) == key })
+    }
+
+    invariant if problems.size == old problems.size {
+      every i in 0..at {
+        not is_unusable(characters(spellings[i]))
+          and @owners.get(key_of(characters(spellings[i]))) == object
+      }
+    }
+
+    invariant if problems.size > old problems.size {
+      any each in spellings {
+        is_unusable(characters(each)) or (old @owners).has(key_of(characters(each)))
+      }
+    }
+
+    @add_designation(characters(spelling), object) catch mistake {
+      problems.push(Problem { line_number, spelling, mistake })
+    }
+  }
+}
+
+// Only claims use this.
+fn is_unusable(spelling: [Char]) -> Bool {
+  key_of(spelling).is_empty() or not spelling.any(c => is_alphanumeric(c))
+}
+
 fn Catalog.add_designation(edit self, spelling: [Char], object: ObjectId) {
+  require Int(object) < @objects.size
+
   // A designation is never taken from the object that has it.
   claim every known, first in old @owners { @owners.get(known) == first }
   claim if succeeds { @object_named(spelling) == object }
+  claim every key, owner in @owners {
+    (old @owners).has(key) or (key == key_of(spelling) and owner == object)
+  }
+
+  claim @objects == old @objects
+  claim fails
+    == (is_unusable(spelling)
+      or ((old @owners).get(key_of(spelling)) is some(owner) and owner != object))
 
   key = key_of(spelling)
   if key.is_empty() or not spelling.any(c => is_alphanumeric(c)) { fail Mistake.no_letter_or_digit }
   if @owners.get(key) is some(owner) and owner != object { fail Mistake.taken_by(@objects[owner]) }
   @owners[key] = object
 }
+
+// The object that a key names.
+pub spec fn Catalog.owner(self, key: [u8]) -> Object? { @objects.get(Int(try @owners.get(key))) }
 
 pub fn Catalog.object_named(self, spelling: [Char]) -> ObjectId? { @owners.get(key_of(spelling)) }
 
