@@ -84,6 +84,8 @@ pub spec fn stands_alone(text: [Char], span: Span) -> Bool {
 }
 
 pub fn text_of(chars: [Char]) -> Text {
+  claim result.chars.remaining() == chars
+
   var text = ""
   for c in chars { text.push_char(c) }
   text

@@ -6,23 +6,44 @@ import ./logs { Entry }
 
 pub data DoubtfulLink { spelling: Text, object: ObjectId, passed_over: ObjectId }
 
-pub data LinkedEntry {
-  entry: Entry,
-  objects: List<ObjectId>,
-  unknown: List<Text>,
-  doubts: List<DoubtfulLink>,
+pub type LinkedEntry {
+  pub readonly entry: Entry,
+  pub readonly objects: List<ObjectId>,
+  pub readonly unknown: List<Text>,
+  pub readonly doubts: List<DoubtfulLink>,
 }
+  claim every i in 0..@objects.size {
+    every j in 0..i { @objects[i] != @objects[j] }
+  }
 
-pub data Season { entries: List<LinkedEntry> }
+pub type Season { pub readonly entries: List<LinkedEntry> }
+  claim @entries.sorted((a, b) => is_earlier(a.entry, b.entry))
 
 // Puts the entries in order of date, with undated ones first. The sort is stable and ignores times,
 // so a night that runs past midnight stays in the order it was logged.
 pub fn cross_identify(linker: Linker, take entries: List<Entry>) -> Season {
+  // No entry is lost or repeated, and those of one date stay in the order given.
+  claim is_permutation(result.entries.map(linked => linked.entry), entries)
+  claim keeps_ties(result.entries.map(linked => linked.entry), entries, (a, b) => is_earlier(a, b))
+  claim every linked in result.entries { linked == link_entry(linker, linked.entry) }
+
   entries.sort_with((a, b) => is_earlier(a, b))
   Season { entries: entries.map(entry => link_entry(linker, entry)) }
 }
 
 fn link_entry(linker: Linker, entry: Entry) -> LinkedEntry {
+  // It has all that the linker found in the entry's text, and nothing else.
+  spec chars = characters(entry.text)
+  spec found = linker.link(chars)
+  claim result.entry == entry and result.objects == found.objects
+  claim result.unknown.size == found.unknown.size
+  claim every i, span in found.unknown {
+    span.end <= chars.size and result.unknown[i] == text_of(chars[span.start..span.end])
+  }
+
+  claim result.doubts.map(doubt => (doubt.object, doubt.passed_over))
+    == found.doubts.map(doubt => (doubt.mention.object, doubt.passed_over))
+
   text = characters(entry.text)
   links = linker.link(text)
   unknown = links.unknown.map(span => text_of(text[span.start..span.end]))
@@ -33,6 +54,12 @@ fn link_entry(linker: Linker, entry: Entry) -> LinkedEntry {
   })
 
   LinkedEntry { entry, objects: links.objects, unknown, doubts }
+}
+
+spec fn is_ascending(positions: [Size]) -> Bool {
+  every i in 0..positions.size {
+    every j in 0..i { positions[j] < positions[i] }
+  }
 }
 
 // For each object that was observed, the positions of its entries in `entries`.
@@ -46,9 +73,24 @@ pub fn Season.histories(self) -> Map<ObjectId, List<Size>> {
     every at in history { at < @entries.size and @entries[at].objects.has(object) }
   }
 
+  // It has each of them once, in the season's order.
+  claim every _, history in result { not history.is_empty() and is_ascending(history) }
+
   var histories = Map<ObjectId, List<Size>>()
   for at, linked in @entries {
-    for object in linked.objects { histories.get_or_insert(object, []).push(at) }
+    invariant every _, history in histories {
+      not history.is_empty() and is_ascending(history) and every each in history { each < at }
+    }
+
+    for done, object in linked.objects {
+      invariant every id, history in histories {
+        not history.is_empty()
+          and is_ascending(history)
+          and every each in history { each < at or (each == at and linked.objects[..done].has(id)) }
+      }
+
+      histories.get_or_insert(object, []).push(at)
+    }
   }
 
   histories
@@ -59,9 +101,58 @@ pub data UnknownToken { spelling: Text, entries: List<Size> }
 
 // Spellings with the same key are one token, since one new variant would link them all.
 pub fn Season.unknown_tokens(self) -> Map<Key, UnknownToken> {
+  // Each unknown token is listed, with each entry that has it.
+  claim every at, linked in @entries {
+    every spelling in linked.unknown {
+      result.get(key_of(characters(spelling))) is some(token) and token.entries.has(at)
+    }
+  }
+
+  // No other entry is listed with it, and none is listed twice.
+  claim every key, token in result {
+    every at in token.entries {
+      at < @entries.size
+        and any spelling in @entries[at].unknown { key_of(characters(spelling)) == key }
+    }
+  }
+
+  claim every _, token in result { is_ascending(token.entries) }
+
+  // It's shown as the first of those entries spells it.
+  claim every key, token in result {
+    key_of(characters(token.spelling)) == key
+      and token.entries.first() is some(at)
+      and at < @entries.size
+      and @entries[at].unknown.has(token.spelling)
+  }
+
   var tokens = Map<Key, UnknownToken>()
   for at, linked in @entries {
-    for spelling in linked.unknown {
+    invariant every _, token in tokens {
+      is_ascending(token.entries) and every each in token.entries { each < at }
+    }
+
+    invariant every i in 0..at {
+      every each in @entries[i].unknown {
+        tokens.get(key_of(characters(each))) is some(known) and known.entries.has(i)
+      }
+    }
+
+    for done, spelling in linked.unknown {
+      invariant every i in 0..at {
+        every each in @entries[i].unknown {
+          tokens.get(key_of(characters(each))) is some(known) and known.entries.has(i)
+        }
+      }
+
+      invariant every i in 0..done {
+        tokens.get(key_of(characters(linked.unknown[i]))) is some(known) and known.entries.has(at)
+      }
+
+      invariant every _, token in tokens {
+        is_ascending(token.entries) and every each in token.entries { each <= at }
+      }
+
       key = key_of(characters(spelling))
       edit token = tokens.get_or_insert(key, UnknownToken { spelling, entries: [] })
       if token.entries.last() != at { token.entries.push(at) }
@@ -72,6 +163,12 @@ pub fn Season.unknown_tokens(self) -> Map<Key, UnknownToken> {
 }
 
 fn is_earlier(a: Entry, b: Entry) -> Bool {
+  claim result
+    == (b.date is some(y)
+      and (a.date is none
+        or (a.date is some(x)
+          and (x.year * 13 + x.month) * 32 + x.day < (y.year * 13 + y.month) * 32 + y.day)))
+
   b_date = b.date else return false
   a_date = a.date else return true
   a_date < b_date
