@@ -198,4 +198,10 @@ pub spec fn Catalog.owner(self, key: [u8]) -> Object? { @objects.get(Int(try @ow
 
 pub fn Catalog.object_named(self, spelling: [Char]) -> ObjectId? { @owners.get(key_of(spelling)) }
 
+pub fn Catalog.ids(self) -> List<ObjectId> {
+  claim result.size == @objects.size and every at, id in result { Int(id) == at }
+
+  List.filled_by(@objects.size, at => ObjectId.at(@objects, at))
+}
+
 pub fn Catalog.keys(self) -> List<Key> { @owners.keys() }

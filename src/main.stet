@@ -64,9 +64,7 @@ fn run(options: Options) {
   var entries = List<logs.Entry>()
   for file in options.logs { entries.append(read_log(file)) }
   linked = season.cross_identify(linker, entries)
-  io.with_stdout(add => report.write(linker.catalog, linked, line => add("{line}\n"))) catch e {
-    fail Failure.output_lost(e)
-  }
+  report.write(linker.catalog, linked) catch e { fail Failure.output_lost(e) }
 }
 
 fn main() -> u8 {

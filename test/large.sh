@@ -44,3 +44,10 @@ test "$(grep -c '^  UGC [0-9]*  stdin:1$' report)" = 200000
 code=0
 "$PROGRAM" catalog missing 2> errors || code=$?
 test "$code" = 2
+
+# A report that can't be written isn't a success, whether it's long or short.
+for file in log /dev/null; do
+  code=0
+  "$PROGRAM" catalog "$file" > /dev/full 2> errors || code=$?
+  test "$code" = 3
+done
