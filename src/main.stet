@@ -40,6 +40,10 @@ fn read_text(name: Str, path: Path?) -> Text {
 }
 
 fn read_catalog(file: cli.File) -> Linker {
+  claim if succeeds {
+    any read_text(_, _) returned contents { identical(result.catalog, catalog.parse(contents)) }
+  }
+
   name: Str = file.text()
   text = read_text(name, file.path())
   Linker(catalog.parse(text)) catch e {
@@ -52,6 +56,10 @@ fn read_catalog(file: cli.File) -> Linker {
 }
 
 fn read_log(file: cli.FileOrDash) -> List<logs.Entry> {
+  claim if succeeds {
+    any read_text(log_name, _) returned contents { result == logs.parse(log_name, contents) }
+  }
+
   name: Str = if file.path() is none { "stdin" } else { file.text() }
   text = read_text(name, file.path())
   logs.parse(name, text) catch e {
@@ -59,11 +67,46 @@ fn read_log(file: cli.FileOrDash) -> List<logs.Entry> {
   }
 }
 
-fn run(options: Options) {
-  linker = read_catalog(options.catalog)
+fn read_logs(files: [cli.FileOrDash]) -> List<logs.Entry> {
+  // Each log is read, and its entries are kept.
+  claim if succeeds { read_log.calls.size == files.size }
+  claim if succeeds {
+    every file in files {
+      any read_log(given) returned found {
+        identical(given, file) and every entry in found { result.has(entry) }
+      }
+    }
+  }
+
+  claim if succeeds {
+    every entry in result {
+      any read_log(_) returned found { found.has(entry) }
+    }
+  }
+
   var entries = List<logs.Entry>()
-  for file in options.logs { entries.append(read_log(file)) }
-  linked = season.cross_identify(linker, entries)
+  for file in files { entries.append(read_log(file)) }
+  entries
+}
+
+fn run(options: Options) {
+  // All that's printed is the report of those entries, linked with that catalog.
+  claim never uses Stdout except [report.write]
+  claim report.write.calls.size <= 1
+  claim if succeeds { report.write returned _ }
+  claim before report.write(used, written) {
+    any read_catalog(file) returned loaded {
+      any read_logs(files) returned entries {
+        identical(file, options.catalog)
+          and identical(files, options.logs)
+          and identical(used, loaded.catalog)
+          and written == season.cross_identify(loaded, entries)
+      }
+    }
+  }
+
+  linker = read_catalog(options.catalog)
+  linked = season.cross_identify(linker, read_logs(options.logs))
   report.write(linker.catalog, linked) catch e { fail Failure.output_lost(e) }
 }
 
