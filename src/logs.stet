@@ -12,13 +12,37 @@ const date_shape = "0000-00-00"
 const after_date = ascii_set(" \t,;:")
 
 pub fn parse(log_name: Str, text: Str) -> List<Entry> {
+  spec lines = text.lines()
+
+  // Each line that has more than a date is an entry, with the rest of that line as its text.
+  claim if succeeds {
+    every index, line in lines {
+      split_line(line).1.is_empty() or any entry in result {
+        entry.line_number == index + 1 and entry.text == split_line(line).1
+      }
+    }
+  }
+
+  // There's no other entry, and they're in the order of their lines.
+  claim if succeeds {
+    every entry in result {
+      entry.log_name == log_name
+        and not entry.text.is_empty()
+        and lines.get(entry.line_number - 1) is some(line)
+        and entry.text == split_line(line).1
+    }
+  }
+
+  claim if succeeds {
+    every i in 1..result.size { result[i - 1].line_number < result[i].line_number }
+  }
+
   var entries = List<Entry>(), date: time.Date? = none
   for index, line in text.lines() {
     line_number = index + 1
-    var rest = unicode.trim(line)
-    if cut_date(rest) is some((written, after)) {
+    (start, rest) = split_line(line)
+    if start is some(written) {
       date = time.Date.parse(written) else fail NoSuchDate { line_number, written }
-      rest = after[after.skip(0, after_date)..]
     }
 
     if not rest.is_empty() {
@@ -27,6 +51,25 @@ pub fn parse(log_name: Str, text: Str) -> List<Entry> {
   }
 
   entries
+}
+
+// Returns the line's date as it's written, and its text.
+fn split_line(line: Str) -> (Str?, Str) {
+  // Only a date and the marks after it are cut off.
+  spec whole = unicode.trim(line)
+  claim whole.ends_with(result.1)
+  claim if result.0 is none { result.1 == whole }
+  claim every at in 0..whole.size - result.1.size {
+    if at < 10 {
+      whole[at] is '0'..='9' | '-'
+    } else {
+      whole[at] is ' ' | '\t' | ',' | ';' | ':' or (at == 10 and whole[at] == 'T')
+    }
+  }
+
+  trimmed = unicode.trim(line)
+  (date, after) = cut_date(trimmed) else return (none, trimmed)
+  (date, after[after.skip(0, after_date)..])
 }
 
 // If the line starts with what's shaped like a date, returns that and the rest. The T that joins a
