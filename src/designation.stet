@@ -38,8 +38,17 @@ fn folded(c: Char) -> Key {
   if c == '’' { ['\''] } else { unicode.nfd(unicode.fold_full("{c}")).into_bytes() }
 }
 
-spec fn key_part(c: Char) -> [u8] {
+pub spec fn key_part(c: Char) -> [u8] {
   if is_gap(c) { [] } else if Int(c) < 128 { [u8(Int(c)).lower_ascii()] } else { folded(c) }
+}
+
+pub spec fn plain_key(spelling: [Char]) -> [u8] { spelling.flat_map(c => key_part(c)) }
+
+// The span's first and last characters are part of its key, so neither is a gap.
+pub spec fn is_trimmed(text: [Char], span: Span) -> Bool {
+  span.start < span.end <= text.size
+    and key_part(text[span.start]).size > 0
+    and key_part(text[span.end - 1]).size > 0
 }
 
 // Adds what this character contributes to a key.
@@ -51,7 +60,7 @@ pub fn add_to_key(edit key: Key, c: Char) {
 }
 
 pub fn key_of(spelling: [Char]) -> Key {
-  claim result == spelling.flat_map(c => key_part(c))
+  claim result == plain_key(spelling)
 
   var key = List<u8>()
   for c in spelling { add_to_key(edit key, c) }

@@ -47,6 +47,13 @@ test "no other character's key changes with its case or its encoding" {
   expect changed == "ı"
 }
 
+test "every character but a gap adds to a key" {
+  set_time_limit(120s)
+  for code in 0..0x2_0000 {
+    if Char.of(u32(code)) is some(c) { expect key_of([c]).is_empty() == is_gap(c) }
+  }
+}
+
 test "letters and digits of any script leave no boundary" {
   text = characters(each("aMa", "1M1", "éMé", "星M星", "٣M٣"))
   expect not can_start_at(text, 1) and not can_end_at(text, 2)

@@ -1,18 +1,30 @@
 // Finds keys in a text, however they're spaced, hyphenated or capitalized there.
 import extra/multi_search
-import ./designation { Key, Span, add_to_key }
+import ./designation { Key, Span, add_to_key, is_trimmed, key_part, plain_key }
 
 // The key of a whole text. For each byte of it, `origins` has the character that it came from.
-pub type KeyedText { key: Key, origins: List<Size> }
+pub type KeyedText { key: Key, origins: List<Size>, pub readonly chars: ProofOnly<List<Char>> }
+  claim @key == plain_key(@chars) and @origins.size == @key.size
+  claim every at in 0..=@chars.size {
+    every byte, origin in @origins { (origin < at) == (byte < plain_key(@chars[..at]).size) }
+  }
 
 pub fn KeyedText.new(text: [Char]) -> KeyedText {
+  claim result.chars == text
+
   var key = List<u8>(), origins = List<Size>()
   for at, c in text {
+    invariant key == plain_key(text[..at]) and origins.size == key.size
+    invariant every i in 0..=at { plain_key(text[..i]).size <= key.size }
+    invariant every i in 0..=at {
+      every byte, origin in origins { (origin < i) == (byte < plain_key(text[..i]).size) }
+    }
+
     add_to_key(edit key, c)
     origins.grow_to(key.size, at)
   }
 
-  KeyedText { key, origins }
+  KeyedText { key, origins, chars: proof_only(text) }
 }
 
 // One character can add several letters to a key, as ß does, or a letter and an accent.
@@ -20,29 +32,105 @@ fn KeyedText.is_between_characters(self, at: Size) -> Bool {
   at == 0 or at == @origins.size or @origins[at - 1] != @origins[at]
 }
 
-pub type KeySearch { searcher: multi_search.Searcher }
+// The characters that these bytes of the key came from, if they're whole ones.
+fn KeyedText.source_of(self, bytes: Span) -> Span? {
+  if not @is_between_characters(bytes.start) or not @is_between_characters(bytes.end) {
+    return none
+  }
+
+  Span { start: @origins[bytes.start], end: @origins[bytes.end - 1] + 1 }
+}
+
+// Where the key of a span is in the key of the whole text.
+proof fn KeyedText.locate(self, span: Span) {
+  require is_trimmed(@chars, span)
+
+  spec start = plain_key(@chars[..span.start]).size
+  spec end = plain_key(@chars[..span.end]).size
+  claim start < end <= @key.size and @key[start..end] == plain_key(@chars[span.start..span.end])
+  claim @origins[start] == span.start and @origins[end - 1] == span.end - 1
+  claim start == 0 or @origins[start - 1] < span.start
+  claim end == @origins.size or @origins[end] >= span.end
+
+  prove @chars[..span.end] == @chars[..span.start] + @chars[span.start..span.end]
+  prove plain_key(@chars[..span.end])
+    == plain_key(@chars[..span.start]) + plain_key(@chars[span.start..span.end])
+  prove @key == plain_key(@chars[..span.end]) + plain_key(@chars[span.end..])
+  prove plain_key(@chars[..span.start + 1]).size == start + key_part(@chars[span.start]).size
+  prove end == plain_key(@chars[..span.end - 1]).size + key_part(@chars[span.end - 1]).size
+}
+
+pub type KeySearch { searcher: multi_search.Searcher, pub readonly keys: ProofOnly<List<Key>> }
 
 // The search tables would take more than four gigabytes.
 pub data TooManyKeys {}
 
 pub fn KeySearch.new(keys: [Key]) -> KeySearch {
   require keys.all(key => not key.is_empty())
+  claim if succeeds { result.keys == keys }
 
   searcher = multi_search.compile(keys.map(key => key[..]), :overlapping, ignore_case: false)
     else fail TooManyKeys {}
-  KeySearch { searcher }
+  KeySearch { searcher, keys: proof_only(keys) }
+}
+
+// Every range of the bytes that's one of the keys, in order of their ends.
+fn KeySearch.occurrences(self, bytes: [u8]) -> List<Span> {
+  var found = List<Span>()
+  @searcher.each_end(bytes, (end, index) => {
+    found.push(Span { start: end - Int(@searcher.needle_size(index)), end })
+  })
+
+  found
+}
+
+// The library doesn't prove that its overlapping search is complete. So claims that nothing is
+// missed have this as their condition, and search.tests tests it.
+pub spec fn KeySearch.misses_nothing_in(self, text: KeyedText) -> Bool {
+  every range: Span {
+    if range.end <= text.key.size and @keys.has(text.key[range.start..range.end]) {
+      @occurrences(text.key).has(range)
+    }
+  }
 }
 
 // Returns every place where a key occurs, in order of their ends, even inside a word or inside
 // another key. A span starts and ends with a character that isn't a gap.
 pub fn KeySearch.find_all(self, text: KeyedText) -> List<Span> {
-  var spans = List<Span>()
-  @searcher.each_end(text.key, (end, index) => {
-    start = end - Int(@searcher.needle_size(index))
-    if text.is_between_characters(start) and text.is_between_characters(end) {
-      spans.push(Span { start: text.origins[start], end: text.origins[end - 1] + 1 })
+  claim if @misses_nothing_in(text) {
+    every span: Span {
+      if is_trimmed(text.chars, span) and @keys.has(plain_key(text.chars[span.start..span.end])) {
+        result.has(span)
+      }
     }
-  })
+  }
+
+  found = @occurrences(text.key)
+  var spans = List<Span>()
+  for done, bytes in found {
+    invariant every range in found[..done] {
+      if text.source_of(range) is some(span) { spans.has(span) }
+    }
+
+    if text.source_of(bytes) is some(span) { spans.push(span) }
+  }
+
+  prove every span: Span {
+    if @misses_nothing_in(text)
+        and is_trimmed(text.chars, span)
+        and @keys.has(plain_key(text.chars[span.start..span.end])) {
+      spans.has(span)
+    }
+  } by {
+    text.locate(span)
+    spec range = Span {
+      start: plain_key(text.chars[..span.start]).size,
+      end: plain_key(text.chars[..span.end]).size,
+    }
+
+    prove found.has(range)
+    prove text.source_of(range) == span
+  }
 
   spans
 }
