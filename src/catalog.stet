@@ -204,4 +204,8 @@ pub fn Catalog.ids(self) -> List<ObjectId> {
   List.filled_by(@objects.size, at => ObjectId.at(@objects, at))
 }
 
-pub fn Catalog.keys(self) -> List<Key> { @owners.keys() }
+pub fn Catalog.keys(self) -> List<Key> {
+  claim every key: Key { result.has(key) == (@owner(key) is not none) }
+
+  @owners.keys()
+}

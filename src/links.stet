@@ -1,12 +1,19 @@
 // Links the text of one entry to the objects that it mentions.
 import ./catalog { Catalog, ObjectId }
-import ./designation { Span, can_end_at, can_start_at, stands_alone }
+import ./designation { Key, Span, can_end_at, can_start_at, is_trimmed, plain_key, stands_alone }
 import ./search { KeySearch, KeyedText }
 import ./tokens { TokenFinder }
 
 pub type Linker { pub readonly catalog: Catalog, designations: KeySearch, tokens: TokenFinder }
+  claim every key: Key {
+    if @catalog.owner(key) is not none { @designations.keys.has(key) }
+  }
 
 pub fn Linker.new(take catalog: Catalog) -> Linker {
+  claim if succeeds {
+    identical(result.catalog, catalog) and identical(result.tokens, TokenFinder(catalog.keys()))
+  }
+
   keys = catalog.keys()
   Linker { catalog, designations: KeySearch(keys), tokens: TokenFinder(keys) }
 }
@@ -28,9 +35,36 @@ spec fn is_genuine(mention: Mention, catalog: Catalog, text: [Char]) -> Bool {
     and catalog.object_named(text[mention.span.start..mention.span.end]) == mention.object
 }
 
+// The winner starts further left and runs into the span, or starts with it and is at least as long.
+spec fn beats(winner: Span, span: Span) -> Bool {
+  winner.start < span.start < winner.end or (winner.start == span.start and span.end <= winner.end)
+}
+
 pub fn Linker.link(self, text: [Char]) -> Links {
   // Each mention is a designation of its object, with no letter or digit on either side.
   claim every mention in result.mentions { is_genuine(mention, @catalog, text) }
+
+  // Each designation that stands alone is a mention, unless one that overlaps it wins.
+  claim if @designations.misses_nothing_in(KeyedText(text)) {
+    every span: Span {
+      if is_trimmed(text, span)
+          and stands_alone(text, span)
+          and @catalog.object_named(text[span.start..span.end]) is not none {
+        any mention in result.mentions { beats(mention.span, span) }
+      }
+    }
+  }
+
+  // Only a token is linked on top of another mention.
+  claim every a in result.mentions {
+    every b in result.mentions {
+      a == b
+        or a.span.end <= b.span.start
+        or b.span.end <= a.span.start
+        or @tokens.find_all(text, KeyedText(text)).has(a.span)
+        or @tokens.find_all(text, KeyedText(text)).has(b.span)
+    }
+  }
 
   // The objects are those that are mentioned, each of them once.
   claim every mention in result.mentions { result.objects.has(mention.object) }
@@ -51,28 +85,80 @@ pub fn Linker.link(self, text: [Char]) -> Links {
   claim every span in result.unknown { @catalog.object_named(text[span.start..span.end]) is none }
 
   keyed = KeyedText(text)
-  matches = @designations.find_all(keyed).filter_map(span => mention_at(@catalog, text, span))
+  matches = @matches_in(text, keyed)
   chosen = leftmost_longest(matches)
-  var mentions = chosen, unknown = List<Span>()
-  for token in @tokens.find_all(text, keyed) {
-    if mention_around(token, chosen) is not none { continue }
-
-    // A token that lost to an overlapping match may still be in the catalog, as "A 1367" is in
-    // "Leo A 1367". It can't be called unknown, so it's linked as well.
-    match mention_at(@catalog, text, token) {
-      some(mention) => mentions.push(mention)
-      none => unknown.push(token)
-    }
-  }
-
+  var mentions = chosen
+  unknown = link_tokens(edit mentions, @tokens.find_all(text, keyed), chosen, @catalog, text)
   mentions.sort_by(mention => mention.span.start)
   objects = Set.of(mentions.map(mention => mention.object)).keys()
   doubts = matches.filter_map(found => doubt_from(found, chosen, text))
   Links { mentions, objects, unknown, doubts }
 }
 
+// Every designation that stands alone, even if it overlaps another.
+fn Linker.matches_in(self, text: [Char], keyed: KeyedText) -> List<Mention> {
+  proved require keyed.chars == text
+  claim every mention in result { is_genuine(mention, @catalog, text) }
+  claim if @designations.misses_nothing_in(keyed) {
+    every span: Span {
+      if is_trimmed(text, span)
+          and stands_alone(text, span)
+          and @catalog.object_named(text[span.start..span.end]) is not none {
+        any mention in result { mention.span == span }
+      }
+    }
+  }
+
+  @designations.find_all(keyed).filter_map(span => mention_at(@catalog, text, span))
+}
+
+// Of the tokens that no chosen mention covers, adds those in the catalog to `mentions`, and returns
+// the rest.
+fn link_tokens(
+  edit mentions: List<Mention>,
+  tokens: [Span],
+  chosen: [Mention],
+  catalog: Catalog,
+  text: [Char],
+) -> List<Span> {
+  proved require mentions == chosen and every token in tokens { stands_alone(text, token) }
+  claim every mention in chosen { mentions.has(mention) }
+  claim every mention in mentions {
+    chosen.has(mention) or (tokens.has(mention.span) and is_genuine(mention, catalog, text))
+  }
+
+  claim every token in tokens {
+    result.has(token) or any mention in mentions { mention.span.covers(token) }
+  }
+
+  claim every span in result {
+    tokens.has(span) and catalog.object_named(text[span.start..span.end]) is none
+  }
+
+  var unknown = List<Span>()
+  for done, token in tokens {
+    invariant every mention in chosen { mentions.has(mention) }
+    invariant every each in tokens[..done] {
+      unknown.has(each) or any mention in mentions { mention.span.covers(each) }
+    }
+
+    if mention_around(token, chosen) is not none { continue }
+
+    // A token that lost to an overlapping match may still be in the catalog, as "A 1367" is in
+    // "Leo A 1367". It can't be called unknown, so it's linked as well.
+    match mention_at(catalog, text, token) {
+      some(mention) => mentions.push(mention)
+      none => unknown.push(token)
+    }
+  }
+
+  unknown
+}
+
 // The mentions have to be in order, and not overlap.
 fn mention_around(span: Span, mentions: [Mention]) -> Mention? {
+  claim if result is some(found) { mentions.has(found) and found.span.covers(span) }
+
   mention = try mentions.get(mentions.partition_point(each => each.span.end <= span.start))
   if mention.span.covers(span) { mention } else { none }
 }
@@ -87,6 +173,10 @@ fn doubt_from(found: Mention, chosen: [Mention], text: [Char]) -> Doubt? {
 // The search only proposes spans. This decides whether one counts, and which object it names.
 fn mention_at(catalog: Catalog, text: [Char], span: Span) -> Mention? {
   claim if result is some(mention) { mention.span == span and is_genuine(mention, catalog, text) }
+  claim if stands_alone(text, span)
+      and catalog.object_named(text[span.start..span.end]) is not none {
+    result is not none
+  }
 
   if not can_start_at(text, span.start) or not can_end_at(text, span.end) { return none }
   Mention { span, object: try catalog.object_named(text[span.start..span.end]) }
@@ -96,9 +186,26 @@ fn mention_at(catalog: Catalog, text: [Char], span: Span) -> Mention? {
 // "M 31 and" would be the star 31 And as well. So of matches that overlap, only one is kept.
 fn leftmost_longest(matches: [Mention]) -> List<Mention> {
   claim every mention in result { matches.has(mention) }
+  claim every found in matches {
+    any mention in result { beats(mention.span, found.span) }
+  }
+
+  claim every i in 0..result.size {
+    every j in 0..i { result[j].span.end <= result[i].span.start }
+  }
 
   var kept = List<Mention>()
-  for mention in matches.sorted_by(each => (each.span.start, -each.span.end)) {
+  ordered = matches.sorted_by(each => (each.span.start, -each.span.end))
+  for done, mention in ordered {
+    invariant every each in kept { ordered[..done].has(each) }
+    invariant every found in ordered[..done] {
+      any each in kept { beats(each.span, found.span) }
+    }
+
+    invariant every i in 0..kept.size {
+      every j in 0..i { kept[j].span.end <= kept[i].span.start }
+    }
+
     if kept.last() is some(previous) and mention.span.start < previous.span.end { continue }
     kept.push(mention)
   }
