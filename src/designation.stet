@@ -24,7 +24,12 @@ pub fn is_accent(c: Char) -> Bool {
   Int(c) >= 128 and unicode.category(c) is :nonspacing_mark | :spacing_mark and not is_gap(c)
 }
 
-pub fn is_in_word(c: Char) -> Bool { is_alphanumeric(c) or is_accent(c) }
+pub fn is_in_word(c: Char) -> Bool {
+  claim if unicode.is_letter(c) or unicode.is_digit(c) { result }
+  claim if Int(c) < 128 { result == (c is 'a'..='z' | 'A'..='Z' | '0'..='9') }
+
+  is_alphanumeric(c) or is_accent(c)
+}
 
 // A gap is a space or a hyphen, including those that a word processor puts in their place. A tab
 // isn't one, since it separates columns, and nor is an em dash, which separates clauses.

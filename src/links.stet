@@ -1,8 +1,9 @@
 // Links the text of one entry to the objects that it mentions.
+import unicode
 import ./catalog { Catalog, ObjectId }
 import ./designation { Key, Span, can_end_at, can_start_at, is_trimmed, plain_key, stands_alone }
 import ./search { KeySearch, KeyedText }
-import ./tokens { TokenFinder }
+import ./tokens { TokenFinder, is_odd_word }
 
 pub type Linker { pub readonly catalog: Catalog, designations: KeySearch, tokens: TokenFinder }
   claim every key: Key {
@@ -79,6 +80,20 @@ pub fn Linker.link(self, text: [Char]) -> Links {
   // Each token is linked or unknown.
   claim every token in @tokens.find_all(text, KeyedText(text)) {
     result.unknown.has(token) or any mention in result.mentions { mention.span.covers(token) }
+  }
+
+  // So no number that follows a prefix is passed over.
+  claim if @tokens.prefix_search.misses_nothing_in(KeyedText(text)) {
+    every number, c in text {
+      every prefix: Span {
+        if unicode.is_digit(c)
+            and (@tokens.is_known_prefix(text, prefix, number)
+              or is_odd_word(text, prefix, number)) {
+          (any span in result.unknown { span.start < number < span.end })
+            or any mention in result.mentions { mention.span.start < number < mention.span.end }
+        }
+      }
+    }
   }
 
   // Nothing in the catalog is called unknown.

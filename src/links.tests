@@ -1,4 +1,3 @@
-import unicode
 import ./catalog { InvalidCatalog, parse }
 import ./designation { characters, text_of }
 import ./plain

@@ -34,6 +34,9 @@ fn KeyedText.is_between_characters(self, at: Size) -> Bool {
 
 // The characters that these bytes of the key came from, if they're whole ones.
 fn KeyedText.source_of(self, bytes: Span) -> Span? {
+  claim if result is some(span) { span.start < span.end <= @chars.size }
+
+  if bytes.start == bytes.end { return none }
   if not @is_between_characters(bytes.start) or not @is_between_characters(bytes.end) {
     return none
   }
@@ -97,6 +100,7 @@ pub spec fn KeySearch.misses_nothing_in(self, text: KeyedText) -> Bool {
 // Returns every place where a key occurs, in order of their ends, even inside a word or inside
 // another key. A span starts and ends with a character that isn't a gap.
 pub fn KeySearch.find_all(self, text: KeyedText) -> List<Span> {
+  claim every span in result { span.start < span.end <= text.chars.size }
   claim if @misses_nothing_in(text) {
     every span: Span {
       if is_trimmed(text.chars, span) and @keys.has(plain_key(text.chars[span.start..span.end])) {
@@ -108,6 +112,7 @@ pub fn KeySearch.find_all(self, text: KeyedText) -> List<Span> {
   found = @occurrences(text.key)
   var spans = List<Span>()
   for done, bytes in found {
+    invariant every span in spans { span.start < span.end <= text.chars.size }
     invariant every range in found[..done] {
       if text.source_of(range) is some(span) { spans.has(span) }
     }

@@ -1,7 +1,8 @@
 // Finds the tokens that look like designations: a prefix and then a number, as in "NGC 9999".
 import unicode
 import ./designation {
-  Key, Span, can_end_at, can_start_at, is_accent, is_gap, is_in_word, key_of, stands_alone,
+  Key, Span, can_end_at, can_start_at, is_accent, is_gap, is_in_word, is_trimmed, key_of, plain_key,
+  stands_alone,
 }
 import ./search { KeySearch, KeyedText }
 
@@ -20,11 +21,36 @@ const ordinary_words: [Str] = [
   "jd", "mjd", "stack", "f", "x",
 ]
 
-pub type TokenFinder { prefixes: List<List<Char>>, prefix_search: KeySearch }
+pub type TokenFinder { prefixes: List<List<Char>>, pub readonly prefix_search: KeySearch }
 
 pub fn TokenFinder.new(catalog_keys: [Key]) -> TokenFinder {
-  var prefixes = Set.of(common_prefixes.map(prefix => copy prefix.bytes))
-  prefixes.extend(catalog_keys.filter_map(key => prefix_of(key)))
+  // It knows the common prefixes, and that of each designation in the catalog.
+  claim if succeeds {
+    every prefix in common_prefixes { result.prefix_search.keys.has(prefix.bytes) }
+  }
+
+  claim if succeeds {
+    every key in catalog_keys {
+      if prefix_of(key) is some(prefix) { result.prefix_search.keys.has(prefix) }
+    }
+  }
+
+  var prefixes = Set<Key>()
+  for done, prefix in common_prefixes {
+    invariant every i in 0..done { prefixes.has(common_prefixes[i].bytes) }
+
+    prefixes.add(copy prefix.bytes)
+  }
+
+  for done, key in catalog_keys {
+    invariant every prefix in common_prefixes { prefixes.has(prefix.bytes) }
+    invariant every each in catalog_keys[..done] {
+      if prefix_of(each) is some(prefix) { prefixes.has(prefix) }
+    }
+
+    if prefix_of(key) is some(prefix) { prefixes.add(prefix) }
+  }
+
   keys = prefixes.keys()
   TokenFinder {
     prefixes: keys.map(key => text_in(key).char_list()),
@@ -46,33 +72,123 @@ fn prefix_of(key: Key) -> Key? {
   none
 }
 
+// A known prefix, however it's spelled, and then gaps or marks up to the digit at `number`.
+pub spec fn TokenFinder.is_known_prefix(self, text: [Char], prefix: Span, number: Size) -> Bool {
+  prefix.end <= number < text.size
+    and is_trimmed(text, prefix)
+    and (prefix.start == 0 or not is_in_word(text[prefix.start - 1]))
+    and @prefix_search.keys.has(plain_key(text[prefix.start..prefix.end]))
+    and ((every i in prefix.end..number { is_gap(text[i]) })
+      or (text[prefix.end - 1] is not '.' | '#' | '_'
+        and every i in prefix.end..number { is_gap(text[i]) or text[i] is '.' | '#' | '_' }))
+}
+
+// A whole word that isn't an ordinary one, and either touches the digit at `number`, or is in
+// capitals with only gaps between.
+pub spec fn is_odd_word(text: [Char], word: Span, number: Size) -> Bool {
+  word.start < word.end <= number < text.size
+    and (word.start == 0 or not is_in_word(text[word.start - 1]))
+    and (every i in word.start..word.end { unicode.is_letter(text[i]) and not is_gap(text[i]) })
+    and (every i in word.end..number { is_gap(text[i]) })
+    and (every ordinary in ordinary_words {
+      ordinary.bytes != plain_key(text[word.start..word.end])
+    })
+    and (word.end == number
+      or ((word.end - word.start > 1 or text[word.start] is not 'A' | 'I')
+        and every i in word.start..word.end { unicode.is_upper(text[i]) }))
+}
+
 // Returns the tokens from left to right. `keyed` has to be made from `text`.
 pub fn TokenFinder.find_all(self, text: [Char], keyed: KeyedText) -> List<Span> {
+  proved require keyed.chars == text
   claim every token in result { stands_alone(text, token) }
+
+  // Each number that follows a prefix is inside a token.
+  claim if @prefix_search.misses_nothing_in(keyed) {
+    every number, c in text {
+      every prefix: Span {
+        if unicode.is_digit(c)
+            and (@is_known_prefix(text, prefix, number) or is_odd_word(text, prefix, number)) {
+          any token in result { token.start < number < token.end }
+        }
+      }
+    }
+  }
 
   known_starts = @known_prefix_starts(text, keyed)
   var tokens = List<Span>()
   for at, c in text {
+    invariant every token in tokens { stands_alone(text, token) and token.start < at }
+    invariant every number in 0..at {
+      if unicode.is_digit(text[number]) and @prefix_start(text, known_starts, number) is not none {
+        any token in tokens { token.start < number < token.end }
+      }
+    }
+
     if not unicode.is_digit(c) { continue }
     if tokens.last() is some(previous) and at < previous.end { continue }
-    prefix_end = run_start(text, at, each => is_gap(each))
-
-    // A known prefix may also be punctuated, as in "Mel. 111" and "NGC #224".
-    marks_start = run_start(text, prefix_end, each => each is '.' | '#' | '_' or is_gap(each))
-    known_start = known_starts.get(prefix_end) else known_starts.get(marks_start)
-    start = known_start else @unknown_prefix_start(text, prefix_end, at) else continue
+    start = @prefix_start(text, known_starts, at) else continue
     tokens.push(Span { start, end: number_end(text, at) })
   }
 
   tokens
 }
 
+// Returns the start of the prefix that comes before the digit at `number`.
+fn TokenFinder.prefix_start(
+  self,
+  text: [Char],
+  known_starts: Map<Size, Size>,
+  number: Size,
+) -> Size? {
+  require number < text.size
+  proved require every end, start in known_starts {
+    start < end and start <= text.size and can_start_at(text, start)
+  }
+
+  claim if result is some(start) { start < number and can_start_at(text, start) }
+  claim every prefix: Span {
+    if @is_known_prefix(text, prefix, number) and known_starts.has(prefix.end) {
+      result is not none
+    }
+  }
+
+  claim every word: Span {
+    if is_odd_word(text, word, number) { result is not none }
+  }
+
+  prefix_end = run_start(text, number, each => is_gap(each))
+
+  // A known prefix may also be punctuated, as in "Mel. 111" and "NGC #224".
+  marks_start = run_start(text, prefix_end, each => each is '.' | '#' | '_' or is_gap(each))
+  known_start = known_starts.get(prefix_end) else known_starts.get(marks_start)
+  known_start else @unknown_prefix_start(text, prefix_end, number)
+}
+
 // Maps each position at which known prefixes end to the start of the longest.
 fn TokenFinder.known_prefix_starts(self, text: [Char], keyed: KeyedText) -> Map<Size, Size> {
-  claim every end, start in result { start <= end and can_start_at(text, start) }
+  proved require keyed.chars == text
+  claim every end, start in result {
+    start < end and start <= text.size and can_start_at(text, start)
+  }
+
+  claim if @prefix_search.misses_nothing_in(keyed) {
+    every span: Span {
+      if is_trimmed(text, span)
+          and can_start_at(text, span.start)
+          and @prefix_search.keys.has(plain_key(text[span.start..span.end])) {
+        result.has(span.end)
+      }
+    }
+  }
 
   var starts = Map<Size, Size>()
-  for span in @prefix_search.find_all(keyed) {
+  found = @prefix_search.find_all(keyed)
+  for done, span in found {
+    invariant every each in found[..done] {
+      if each.start == 0 or not is_in_word(text[each.start - 1]) { starts.has(each.end) }
+    }
+
     if not can_start_at(text, span.start) { continue }
     if starts.get(span.end) is some(earlier) and earlier < span.start { continue }
     starts[span.end] = span.start
@@ -84,7 +200,10 @@ fn TokenFinder.known_prefix_starts(self, text: [Char], keyed: KeyedText) -> Map<
 // Returns the start of the word that ends at `end`, if it's written the way that prefixes are, or
 // could be a known one that was mistyped.
 fn TokenFinder.unknown_prefix_start(self, text: [Char], end: Size, number_start: Size) -> Size? {
-  claim if result is some(start) { start <= end and can_start_at(text, start) }
+  claim if result is some(start) { start < end and can_start_at(text, start) }
+  claim every word: Span {
+    if word.end == end and is_odd_word(text, word, number_start) { result is not none }
+  }
 
   start = run_start(text, end, c => unicode.is_letter(c) or is_accent(c))
   if start == end or not can_start_at(text, start) { return none }
@@ -120,6 +239,10 @@ fn is_typo_of(word: [Char], prefix: [Char]) -> Bool {
 
 // Returns the start of the run of characters that ends at `end` and passes the test.
 fn run_start(text: [Char], end: Size, belongs: fn(Char) -> Bool) -> Size {
+  require end <= text.size
+  claim result <= end and every i in result..end { belongs(text[i]) }
+  claim result == 0 or not belongs(text[result - 1])
+
   var start = end
   while start > 0 and belongs(text[start - 1]) { start -= 1 }
   start
@@ -129,6 +252,7 @@ fn run_start(text: [Char], end: Size, belongs: fn(Char) -> Bool) -> Size {
 fn number_end(text: [Char], start: Size) -> Size {
   require start <= text.size
   claim start <= result <= text.size and can_end_at(text, result)
+  claim if start < text.size and unicode.is_digit(text[start]) { start < result }
 
   var end = start
   while end < text.size and (is_in_word(text[end]) or joins_parts(text, end)) { end += 1 }
