@@ -151,12 +151,7 @@ fn link_tokens(
   }
 
   var unknown = List<Span>()
-  for done, token in tokens {
-    invariant every mention in chosen { mentions.has(mention) }
-    invariant every each in tokens[..done] {
-      unknown.has(each) or any mention in mentions { mention.span.covers(each) }
-    }
-
+  for token in tokens {
     if mention_around(token, chosen) is not none { continue }
 
     // A token that lost to an overlapping match may still be in the catalog, as "A 1367" is in
@@ -213,13 +208,6 @@ fn leftmost_longest(matches: [Mention]) -> List<Mention> {
   ordered = matches.sorted_by(each => (each.span.start, -each.span.end))
   for done, mention in ordered {
     invariant every each in kept { ordered[..done].has(each) }
-    invariant every found in ordered[..done] {
-      any each in kept { beats(each.span, found.span) }
-    }
-
-    invariant every i in 0..kept.size {
-      every j in 0..i { kept[j].span.end <= kept[i].span.start }
-    }
 
     if kept.last() is some(previous) and mention.span.start < previous.span.end { continue }
     kept.push(mention)

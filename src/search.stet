@@ -14,12 +14,6 @@ pub fn KeyedText.new(text: [Char]) -> KeyedText {
 
   var key = List<u8>(), origins = List<Size>()
   for at, c in text {
-    invariant key == plain_key(text[..at]) and origins.size == key.size
-    invariant every i in 0..=at { plain_key(text[..i]).size <= key.size }
-    invariant every i in 0..=at {
-      every byte, origin in origins { (origin < i) == (byte < plain_key(text[..i]).size) }
-    }
-
     add_to_key(edit key, c)
     origins.grow_to(key.size, at)
   }
@@ -56,11 +50,7 @@ proof fn KeyedText.locate(self, span: Span) {
   claim end == @origins.size or @origins[end] >= span.end
 
   prove @chars[..span.end] == @chars[..span.start] + @chars[span.start..span.end]
-  prove plain_key(@chars[..span.end])
-    == plain_key(@chars[..span.start]) + plain_key(@chars[span.start..span.end])
-  prove @key == plain_key(@chars[..span.end]) + plain_key(@chars[span.end..])
   prove plain_key(@chars[..span.start + 1]).size == start + key_part(@chars[span.start]).size
-  prove end == plain_key(@chars[..span.end - 1]).size + key_part(@chars[span.end - 1]).size
 }
 
 pub type KeySearch { searcher: multi_search.Searcher, pub readonly keys: ProofOnly<List<Key>> }
@@ -112,7 +102,6 @@ pub fn KeySearch.find_all(self, text: KeyedText) -> List<Span> {
   found = @occurrences(text.key)
   var spans = List<Span>()
   for done, bytes in found {
-    invariant every span in spans { span.start < span.end <= text.chars.size }
     invariant every range in found[..done] {
       if text.source_of(range) is some(span) { spans.has(span) }
     }
