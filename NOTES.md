@@ -18,6 +18,7 @@
 5. Every designation-like token is either linked or reported as unknown, and nothing that's in the
    catalog is called unknown.
 6. An object's history has every entry that's linked to it, once, and no other.
+7. The report has every entry, link and unknown token.
 
 ## Other rules
 - Of matches that overlap, the leftmost and then the longest wins, so "Orion Nebula" doesn't also link

@@ -49,20 +49,43 @@ the number (`xyz12`), apart from a few such as ISO and SQM. A name that isn't a 
 such as `47 Tuc` or `Crab Nebula`, is linked if it's in the catalog, but is never listed as unknown.
 
 ## What's proved
-- An entry is linked to an object only where its text has one of that object's designations, with no
-  letter or digit on either side. That the search misses none, and picks the right one of several that
-  overlap, is only tested, against a plain search.
+**The catalog**
+- Each designation names the object of its own line, and nothing else names one. A catalog is refused
+  as invalid just when a designation is on two lines, or has no visible letter or digit. Splitting a
+  line into designations, and the messages, are only tested.
 - Adding or removing a space or a `-`, or changing the case of A to Z, never changes which catalog
-  designation a spelling is. Other scripts, spaces and hyphens are only tested.
-- Adding a designation to the catalog never takes one from another object.
-- An entry lists each object that was found in it, once, and no other.
-- Every token that was found is linked or marked unknown, and no unknown one is in the catalog.
-  Finding the tokens is only tested.
-- An object's history has every entry that's linked to it, and no other. Its order, and that it has no
-  repeats, are only tested.
+  designation a spelling is. Other scripts, spaces and hyphens are only tested, and so is the composing
+  of accents, which comes first.
 
-Reading the files and their dates, choosing the links to check, and grouping and printing the report
-are only tested. Indexes and arithmetic that the compiler doesn't prove safe are checked at run time.
+**An entry**
+- Each line of a log that has more than a date is an entry, and its text is all the rest of that line.
+  Which date it gets is only tested.
+- It's linked to an object only where its text has one of that object's designations, with no letter or
+  digit on either side. It lists each such object once, and no other.
+- Each designation that's written that way is linked, unless it overlaps a link that starts further
+  left, or a longer one that starts with it.†
+- Each number that follows a known prefix, a word in capitals or a word that touches it (apart from the
+  few such as ISO) is inside a link or an unknown token.† No unknown token is in the catalog. It's only
+  tested that a mistyped prefix counts, which part of a designation is its prefix, just where a token
+  starts and ends, and that nothing else is called unknown.
+
+† These two hold if extra/multi_search reports every place where a string occurs. The library doesn't
+prove that of its overlapping search, so it's tested here, against trying every place.
+
+**The report**
+- It lists every entry of every log, with all of its objects. They're in order of date, and sorting
+  them loses none, repeats none, and keeps the order of those that have one date.
+- An object's history has every entry that's linked to it, with its whole text, once and in that
+  order, and no other.
+- Each unknown token is listed once, with every entry that has it, once, and no other.
+- Each link that was chosen to be checked is listed. Choosing them is only tested.
+- Those claims are about the bytes that go to standard output, when writing them succeeds. How a date,
+  a place, an object's name or a heading is worded is only tested.
+
+Reading the files and their line endings, joining the logs in the order given, and the exit codes are
+only tested. The tests compare the tokens, the links and the whole report with a slow, plain version
+(src/plain.tests), on generated logs. Indexes and arithmetic that the compiler doesn't prove safe are
+checked at run time, and the proofs say nothing of a run that stops there or runs out of memory.
 
 ## Size
 Everything is held in memory. 100,000 entries against 50,000 objects take about a second and 130 MB, and
