@@ -124,7 +124,10 @@ table Day  | date: Str {
   autumn   | "2026-09-30"
 }
 
-data Line { day: Day, phrases: List<Phrase> }
+// The plain version is slow on long lines.
+type Phrases = List<Phrase> where it.size <= 5
+data Line { day: Day, phrases: Phrases }
+type ShortLog = List<Line> where it.size <= 8
 
 fn expect_plain_report(files: [List<Line>]) {
   var entries = List<plain.Entry>(), command = "catalog"
@@ -146,7 +149,7 @@ fn expect_plain_report(files: [List<Line>]) {
   expect run_command(command) == CommandResult { stdout: plain.report(objects, entries) }
 }
 
-test "the report is the plain version's" (first: List<Line>, second: List<Line>) with scenarios {
+test "the report is the plain version's" (first: ShortLog, second: ShortLog) with scenarios {
   with_tool(() => expect_plain_report([first, second]))
 }
 

@@ -116,7 +116,11 @@ fn expect_plain_tokens(finder: TokenFinder, rules: plain.Rules, line: Str) {
   expect (line, finder.find_all(text, KeyedText(text))) == (line, rules.tokens(text))
 }
 
-test "agrees with the plain version" (runs: List<(List<Piece>, Bool)>) {
+// The plain version is slow on long lines.
+type Run = List<Piece> where it.size <= 6
+type Runs = List<(Run, Bool)> where it.size <= 6
+
+test "agrees with the plain version" (runs: Runs) {
   line = runs.map(((pieces, is_spaced)) => {
     pieces.map(piece => piece.text).join("") + if is_spaced { " 1" } else { "1" }
   })
