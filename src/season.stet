@@ -46,6 +46,12 @@ fn link_entry(linker: Linker, entry: Entry) -> LinkedEntry {
 
   text = characters(entry.text)
   links = linker.link(text)
+
+  // Said here, this is much quicker to prove than where the LinkedEntry is made.
+  prove every i in 0..links.objects.size {
+    every j in 0..i { links.objects[i] != links.objects[j] }
+  }
+
   unknown = links.unknown.map(span => text_of(text[span.start..span.end]))
   doubts = links.doubts.map(doubt => DoubtfulLink {
     spelling: text_of(text[doubt.mention.span.start..doubt.mention.span.end]),
