@@ -36,6 +36,12 @@ spec fn is_genuine(mention: Mention, catalog: Catalog, text: [Char]) -> Bool {
     and catalog.object_named(text[mention.span.start..mention.span.end]) == mention.object
 }
 
+pub spec fn has_no_repeats(objects: [ObjectId]) -> Bool {
+  every i in 0..objects.size {
+    every j in 0..i { objects[i] != objects[j] }
+  }
+}
+
 // The winner starts further left and runs into the span, or starts with it and is at least as long.
 spec fn beats(winner: Span, span: Span) -> Bool {
   winner.start < span.start < winner.end or (winner.start == span.start and span.end <= winner.end)
@@ -73,9 +79,7 @@ pub fn Linker.link(self, text: [Char]) -> Links {
     any mention in result.mentions { mention.object == object }
   }
 
-  claim every i in 0..result.objects.size {
-    every j in 0..i { result.objects[i] != result.objects[j] }
-  }
+  claim has_no_repeats(result.objects)
 
   // Each token is linked or unknown.
   claim every token in @tokens.find_all(text, KeyedText(text)) {

@@ -1,7 +1,7 @@
 // A season's entries, with what each was linked to.
 import ./catalog { ObjectId }
 import ./designation { Key, characters, key_of, text_of }
-import ./links { Linker }
+import ./links { Linker, has_no_repeats }
 import ./logs { Entry }
 
 pub data DoubtfulLink { spelling: Text, object: ObjectId, passed_over: ObjectId }
@@ -12,9 +12,7 @@ pub type LinkedEntry {
   pub readonly unknown: List<Text>,
   pub readonly doubts: List<DoubtfulLink>,
 }
-  claim every i in 0..@objects.size {
-    every j in 0..i { @objects[i] != @objects[j] }
-  }
+  claim has_no_repeats(@objects)
 
 pub type Season { pub readonly entries: List<LinkedEntry> }
   claim @entries.sorted((a, b) => is_earlier(a.entry, b.entry))
@@ -46,12 +44,6 @@ fn link_entry(linker: Linker, entry: Entry) -> LinkedEntry {
 
   text = characters(entry.text)
   links = linker.link(text)
-
-  // Said here, this is much quicker to prove than where the LinkedEntry is made.
-  prove every i in 0..links.objects.size {
-    every j in 0..i { links.objects[i] != links.objects[j] }
-  }
-
   unknown = links.unknown.map(span => text_of(text[span.start..span.end]))
   doubts = links.doubts.map(doubt => DoubtfulLink {
     spelling: text_of(text[doubt.mention.span.start..doubt.mention.span.end]),
