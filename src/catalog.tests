@@ -20,6 +20,10 @@ test "comments, blank lines, empty cells and a byte-order mark are skipped" {
   expect catalog.keys().size == 2
 }
 
+test "a comment is skipped after a byte-order mark, where two catalogs were joined" {
+  expect parse("M1\n\u{feff}# NGC\nNGC 1").objects.map(object => object.name) == ["M1", "NGC 1"]
+}
+
 test "one object may repeat a designation" { expect problems_in("M31 | M 31 | m-31").is_empty() }
 
 test "every problem is reported with its line" {

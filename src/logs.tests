@@ -23,9 +23,18 @@ test "what isn't shaped like a date is text" {
   expect summary(line) == ["1|undated|{line}"]
 }
 
-test "a date that runs into a word is text, so that the word gains no boundary" {
-  line = each("2026-09-12M31", "2026-09-12T3C 273", "2026-09-12ω Cen")
-  expect summary(line) == ["1|undated|{line}"]
+test "a date that runs into a word counts, and stays in the text so that the word gains no boundary" {
+  line = each("2026-09-12M31", "2026-09-12T3C 273", "2026-09-12ω Cen", "2026-09-12T2130 M1")
+  expect summary("2026-09-11\n{line}") == ["2|2026-09-12|{line}"]
+}
+
+test "logs that each begin with a byte-order mark keep their dates when they're joined" {
+  expect summary("\u{feff}2026-09-12\nM1\n\u{feff}2026-10-03\nM2")
+    == ["2|2026-09-12|M1", "4|2026-10-03|M2"]
+}
+
+test "a date can have a word processor's hyphens" {
+  expect summary("2026-09-12\n2026\u{2011}10\u{2011}03 M2") == ["2|2026-10-03|M2"]
 }
 
 test "a date that doesn't exist is refused" {
