@@ -37,8 +37,20 @@ pub fn parse(log_name: Str, text: Str) -> List<Entry> {
     every i in 1..result.size { result[i - 1].line_number < result[i].line_number }
   }
 
+  // An entry has the date of the nearest line, at or above its own, that has one.
+  claim if succeeds {
+    every entry in result { entry.date == date_after(lines, entry.line_number) }
+  }
+
+  // A log is refused just for a date that doesn't exist.
+  claim fails == any line in lines {
+    split_line(line).0 is some(written) and time.Date.parse(written) is none
+  }
+
   var entries = List<Entry>(), date: time.Date? = none
   for index, line in text.lines() {
+    invariant date == date_after(lines, index)
+
     line_number = index + 1
     (start, rest) = split_line(line)
     if start is some(written) {
@@ -51,6 +63,13 @@ pub fn parse(log_name: Str, text: Str) -> List<Entry> {
   }
 
   entries
+}
+
+// The date that holds after this many lines.
+spec fn date_after(lines: [Str], count: Int) -> time.Date? {
+  if count <= 0 or count > lines.size { return none }
+  written = split_line(lines[count - 1]).0 else return date_after(lines, count - 1)
+  time.Date.parse(written)
 }
 
 // Returns the line's date as it's written, and its text.

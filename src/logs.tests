@@ -43,3 +43,40 @@ test "a date that doesn't exist is refused" {
     written: "2026-02-30",
   }
 }
+
+table Padding | text: Str {
+  nothing     | ""
+  space       | " "
+  tab         | "\t"
+  no_break    | "\u{a0}"
+  byte_order  | "\u{feff}"
+  direction   | "\u{200e}"
+  zero_width  | "\u{200b}"
+}
+
+table Hyphen | text: Str {
+  ascii      | "-"
+  no_break   | "\u{2011}"
+  en_dash    | "–"
+  minus      | "−"
+}
+
+data WrittenDate { before: List<Padding>, hyphens: [Hyphen; 2], after: List<Padding> }
+
+fn WrittenDate.text(self) -> Text {
+  before = @before.map(padding => padding.text).join("")
+  after = @after.map(padding => padding.text).join("")
+  "{before}2026{@hyphens[0].text}10{@hyphens[1].text}03{after}"
+}
+
+test "nothing below a date is filed under an earlier one" (date: WrittenDate, rest: Text) {
+  // A digit would make the day a longer number, so there's a comma before one.
+  comma = if rest.chars.first() is some(c) and unicode.is_digit(c) { "," } else { "" }
+  entries = parse("log", "2026-09-12\n{date.text()}{comma}{rest.replace("\n", " ")}\nM1")
+  expect entries.size > 0 and entries.all(entry => entry.date == time.Date.parse("2026-10-03"))
+}
+
+test "a line that shows only a date, or nothing, isn't an entry" (date: WrittenDate) {
+  blank = date.before.map(padding => padding.text).join("")
+  expect summary("{date.text()}\n{blank}\nM1") == ["3|2026-10-03|M1"]
+}
