@@ -32,6 +32,8 @@
 - Entries are in order of date, with undated ones first, and otherwise in the order given. Times are
   ignored. Histories are in the catalog's order, and leave out objects that weren't observed.
 - A line that's blank or has only a date isn't an entry. A log that's named twice is counted twice.
+- Invisible characters don't hide a date or a comment's `#`, and a date can have any of those hyphens. A
+  date that runs into a word, as in 2026-09-13T2130, counts, and stays in the entry's text as well.
 - Unknown tokens that differ only in spaces, hyphens or case are listed as one.
 - Nothing is printed if a file isn't UTF-8, a log has a date that doesn't exist, or a designation has no
   letter or digit. The message gives the line.

@@ -1,6 +1,6 @@
 // The catalog: a line for each object, with its designations separated by | or by tabs.
 import unicode
-import ./designation { Key, characters, is_alphanumeric, key_of }
+import ./designation { Key, characters, is_alphanumeric, is_blank, key_of }
 
 pub type ObjectId = index of Catalog.objects
 
@@ -25,7 +25,7 @@ const separators = ascii_set("|\t")
 
 // A comment has none.
 fn spellings_on(line: Str) -> List<Str> {
-  if unicode.trim(line).starts_with("#") { return [] }
+  if line.chars.first_where(c => not is_blank(c)) == '#' { return [] }
   line.split_in(separators).map(cell => unicode.trim(cell)).filter(cell => not cell.is_empty())
 }
 

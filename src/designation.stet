@@ -35,8 +35,13 @@ pub fn is_in_word(c: Char) -> Bool {
 // isn't one, since it separates columns, and nor is an em dash, which separates clauses.
 pub fn is_gap(c: Char) -> Bool {
   if Int(c) < 128 { return c is ' ' | '-' }
-  c.is_space() or c is '\u{2010}'..='\u{2013}' | '\u{2212}' or unicode.is_default_ignorable(c)
+  is_blank(c) or is_hyphen(c)
 }
+
+// White space, or something invisible such as a byte-order mark.
+pub fn is_blank(c: Char) -> Bool { c.is_space() or unicode.is_default_ignorable(c) }
+
+pub fn is_hyphen(c: Char) -> Bool { c is '-' | '\u{2010}'..='\u{2013}' | '\u{2212}' }
 
 // Accents are split off, since a letter such as ΰ is one character and its capital is two.
 fn folded(c: Char) -> Key {

@@ -1,15 +1,15 @@
 // An observing log: an entry on each line. A date at the start of a line holds until the next one.
 import time
 import unicode
-import ./designation { is_in_word }
+import ./designation { is_blank, is_hyphen, is_in_word, text_of }
 
-// The text doesn't include the date, whose digits could be taken for part of a designation.
+// The text leaves out the date, whose digits could be taken for part of a designation, unless the
+// date runs into a word.
 pub data Entry { log_name: Text, line_number: Int, date: time.Date?, text: Text }
 
 pub data NoSuchDate { line_number: Int, written: Text }
 
 const date_shape = "0000-00-00"
-const after_date = ascii_set(" \t,;:")
 
 pub fn parse(log_name: Str, text: Str) -> List<Entry> {
   spec lines = text.lines()
@@ -72,38 +72,59 @@ spec fn date_after(lines: [Str], count: Int) -> time.Date? {
   time.Date.parse(written)
 }
 
-// Returns the line's date as it's written, and its text.
-fn split_line(line: Str) -> (Str?, Str) {
-  // Only a date and the marks after it are cut off.
-  spec whole = unicode.trim(line)
-  claim whole.ends_with(result.1)
-  claim if result.0 is none { result.1 == whole }
-  claim every at in 0..whole.size - result.1.size {
+// Returns the line's date, as YYYY-MM-DD, and its text.
+fn split_line(line: Str) -> (Text?, Text) {
+  // Only blanks, a date and the marks after it are cut off.
+  spec whole = skip_while(unicode.trim(line).char_list(), c => is_blank(c))
+  spec cut = whole.size - result.1.char_list().size
+  claim cut >= 0 and result.1.char_list() == whole[cut..]
+  claim if result.0 is none { cut == 0 }
+  claim every at in 0..cut {
     if at < 10 {
-      whole[at] is '0'..='9' | '-'
+      whole[at] is '0'..='9' or is_hyphen(whole[at])
     } else {
-      whole[at] is ' ' | '\t' | ',' | ';' | ':' or (at == 10 and whole[at] == 'T')
+      is_blank(whole[at]) or whole[at] is ',' | ';' | ':' or (at == 10 and whole[at] == 'T')
     }
   }
 
-  trimmed = unicode.trim(line)
-  (date, after) = cut_date(trimmed) else return (none, trimmed)
-  (date, after[after.skip(0, after_date)..])
+  chars = unicode.trim(line).char_list()
+  shown = skip_while(chars, c => is_blank(c))
+  date = date_at_start(shown) else return (none, text_of(shown))
+  (date, text_of(after_date(shown)))
 }
 
-// If the line starts with what's shaped like a date, returns that and the rest. The T that joins a
-// date to a time is in neither.
-fn cut_date(line: Str) -> (Str, Str)? {
-  if line.size < date_shape.size { return none }
-  for at, expected in date_shape.bytes {
-    fits = if expected == '0' { line[at].is_digit() } else { line[at] == expected }
-    if not fits { return none }
+// If the line starts with what's shaped like a date, returns that, with plain hyphens.
+fn date_at_start(line: [Char]) -> Text? {
+  claim if result is not none {
+    line.size >= 10 and every at in 0..10 { line[at] is '0'..='9' or is_hyphen(line[at]) }
   }
 
-  date = line[..date_shape.size]
+  if line.size < date_shape.size { return none }
+  if line.get(date_shape.size) is some(next) and unicode.is_digit(next) { return none }
+  var date = ""
+  for at, expected in date_shape.bytes {
+    c = line[at]
+    if not (if expected == '0' { c.is_digit() } else { is_hyphen(c) }) { return none }
+    date.push_char(if expected == '0' { c } else { '-' })
+  }
+
+  date
+}
+
+// The text of a line that starts with a date. The T that joins a date to a time isn't part of it.
+fn after_date(line: [Char]) -> [Char] {
   rest = line[date_shape.size..]
-  if rest.bytes is ['T', '0'..='9', '0'..='9', ':', ..] { return (date, rest[1..]) }
+  if rest is ['T', '0'..='9', '0'..='9', ':', ..] { return rest[1..] }
 
   // Cutting between two letters or digits would make a boundary that the line doesn't have.
-  if rest.chars.first() is some(next) and is_in_word(next) { none } else { (date, rest) }
+  if rest.first() is some(next) and is_in_word(next) { return line }
+  skip_while(rest, c => is_blank(c) or c is ',' | ';' | ':')
+}
+
+fn skip_while(chars: [Char], is_skipped: fn(Char) -> Bool) -> [Char] {
+  claim result.size <= chars.size and result == chars[chars.size - result.size..]
+  claim every at in 0..chars.size - result.size { is_skipped(chars[at]) }
+
+  start = chars.find_where(c => not is_skipped(c)) else chars.size
+  chars[start..]
 }
