@@ -27,6 +27,16 @@ test "near misses that can't be linked are still tokens" {
   expect tokens("saw {token}.") == [token]
 }
 
+test "a known prefix can have a sign after it" {
+  expect tokens("saw MCG+07-02-016.") == ["MCG+07-02-016"]
+}
+
+test "a prefix that the catalog abbreviates is known without its dot" {
+  expect tokens("saw Pal 5.", ["Pal. 5"]) == ["Pal 5"]
+}
+
+test "a mistyped prefix can be punctuated too" { expect tokens("saw NCG #224.") == ["NCG #224"] }
+
 test "a known prefix with one typo is still a prefix" {
   token = each("Mesier 31", "messiar 31", "Messierr 31", "Messeir 31", "Abel 426", "ncg 224")
   expect tokens("saw {token}.") == [token]
