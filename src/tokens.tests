@@ -87,6 +87,60 @@ test "each common prefix makes a token, and no ordinary word does" {
   for prefix in plain.Rules([]).prefixes { expect tokens("saw {prefix} 8.") == ["{prefix} 8"] }
 }
 
+test "a designation from a common catalog is noticed in the form that it's published in" {
+  designation = each(
+    "M 31",
+    "NGC 224",
+    "IC 1396",
+    "UGC 454",
+    "PGC 2557",
+    "ESO 350-40",
+    "MCG-01-24-001",
+    "MCG+07-02-016",
+    "MCG +07-02-016",
+    "HCG 92",
+    "Arp 168",
+    "Abell 2151",
+    "LDN 1622",
+    "vdB 152",
+    "Sh 2-155",
+    "PK 064+05.1",
+    "Cr 399",
+    "Mel. 111",
+    "Tr 37",
+    "Mrk 421",
+    "HD 209458",
+    "HR 7001",
+    "HIP 91262",
+    "SAO 67174",
+    "TYC 3105-2070-1",
+    "BD+38 3238",
+    "BD-08 2823",
+    "GJ 581",
+    "STF 2382",
+    "SN 2023ixf",
+    "C/2023 A3",
+    "3C 273",
+    "4C +21.35",
+    "4C 37.11",
+    "PSR B1919+21",
+    "PSR J0437-4715",
+    "2MASS J00424433+4116074",
+    "SDSS J1148+5251",
+    "Gaia DR3 4472832130942575872",
+  )
+
+  expect tokens("saw {designation}.").first() is some(token) and designation.starts_with(token)
+}
+
+const separators: [Str] = ["", " ", "-", ".", ". ", "#", " #", "_", "+", " +"]
+
+test "a near miss is a token, however the catalog and the log punctuate its prefix" {
+  listed = "Kemble{separators[each(0..separators.size)]}1"
+  token = "{each("Kemble", "kemble", "Kembel", "Kemle")}{separators[each(0..separators.size)]}2"
+  expect tokens("saw {token}.", [listed]) == [token]
+}
+
 // The tests below compare with the plain version. There's a piece for each way that a word can be a
 // prefix or fail to be one, and for each kind of character that can come next to a number.
 table Piece    | text: Str {
