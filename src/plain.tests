@@ -15,6 +15,8 @@ pub fn key(text: [Char]) -> Text {
 
 fn is_gap(c: Char) -> Bool { c is ' ' | '-' | '\u{a0}' | '–' }
 
+fn is_mark(c: Char) -> Bool { c is '.' | '#' | '_' | '+' }
+
 fn is_capital(c: Char) -> Bool { c is 'A'..='Z' | 'É' }
 
 fn is_letter(c: Char) -> Bool { is_capital(c) or c is 'a'..='z' | 'é' }
@@ -26,7 +28,7 @@ fn is_in_word(text: [Char], at: Int) -> Bool {
 const common_prefixes = """
   m messier ngc ic ugc pgc eso mcg hcg hickson arp abell caldwell herschel barnard ldn lbn vdb sh
   sharpless pk collinder cr melotte mel trumpler tr berkeley stock palomar terzan markarian mrk hd
-  hr hip sao tyc bd bd+ gj gliese struve stf sn c/ 3c 4c psrb psrj 2massj sdssj gaiadr
+  hr hip sao tyc bd gj gliese struve stf sn c/ 3c 4c psrb psrj 2massj sdssj gaiadr
   """
 pub const ordinary_words = "iso sqm nelm fov fwhm mag alt az ra dec pa ut utc gmt jd mjd stack f x"
 
@@ -41,7 +43,7 @@ pub fn Rules.new(objects: Names) -> Rules {
       owners[written(chars)] = object
       for at, c in chars {
         if not c.is_digit() or not chars[..at].any(each => is_letter(each)) { continue }
-        prefixes.push(written(chars[..at]))
+        prefixes.push(written(without_separator(chars[..at])))
         break
       }
     }
@@ -67,30 +69,28 @@ pub fn Rules.tokens(self, text: [Char]) -> List<Span> {
   tokens
 }
 
-// Where the prefix starts, if `before` ends with one and then any gaps.
+fn without_separator(text: [Char]) -> [Char] {
+  var head = text
+  while head.last() is some(c) and (is_gap(c) or is_mark(c)) { head = head[..head.size - 1] }
+  head
+}
+
+// Where the prefix starts, if `before` ends with one and then any gaps or marks.
 fn Rules.prefix_before(self, before: [Char]) -> Size? {
-  var spaced = before
-  while spaced.last() is some(c) and is_gap(c) { spaced = spaced[..spaced.size - 1] }
-  var marked = spaced
-  while marked.last() is some(c) and (is_gap(c) or c is '.' | '#' | '_') {
-    marked = marked[..marked.size - 1]
+  head = without_separator(before)
+  for start in 0..head.size {
+    if is_gap(head[start]) or is_in_word(head, start - 1) { continue }
+    if @prefixes.has(key(head[start..])) { return start }
   }
 
-  for head in [spaced, marked] {
-    for start in 0..head.size {
-      if is_gap(head[start]) or is_in_word(head, start - 1) { continue }
-      if @prefixes.has(key(head[start..])) { return start }
-    }
-  }
-
-  for start in 0..spaced.size {
-    word = spaced[start..]
-    if is_in_word(spaced, start - 1) or not word.all(c => is_letter(c)) { continue }
+  for start in 0..head.size {
+    word = head[start..]
+    if is_in_word(head, start - 1) or not word.all(c => is_letter(c)) { continue }
     lower = key(word)
     if ordinary_words.words().any(ordinary => ordinary == lower) { return none }
-    if spaced.size == before.size { return start }
+    if head.size == before.size { return start }
     if word.all(c => is_capital(c)) and written(word) != "A" and written(word) != "I" {
-      return start
+      if not before[head.size..].any(c => is_mark(c)) { return start }
     }
 
     if @prefixes.any(prefix => is_one_typo(lower.bytes, prefix.bytes)) { return start }

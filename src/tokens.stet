@@ -11,7 +11,7 @@ const common_prefixes: [Str] = [
   "m", "messier", "ngc", "ic", "ugc", "pgc", "eso", "mcg", "hcg", "hickson", "arp", "abell",
   "caldwell", "herschel", "barnard", "ldn", "lbn", "vdb", "sh", "sharpless", "pk", "collinder",
   "cr", "melotte", "mel", "trumpler", "tr", "berkeley", "stock", "palomar", "terzan", "markarian",
-  "mrk", "hd", "hr", "hip", "sao", "tyc", "bd", "bd+", "gj", "gliese", "struve", "stf", "sn", "c/",
+  "mrk", "hd", "hr", "hip", "sao", "tyc", "bd", "gj", "gliese", "struve", "stf", "sn", "c/",
   "3c", "4c", "psrb", "psrj", "2massj", "sdssj", "gaiadr",
 ]
 
@@ -60,13 +60,17 @@ pub fn TokenFinder.new(catalog_keys: [Key]) -> TokenFinder {
 
 fn text_in(key: Key) -> Str { key.utf8() else panic("a key is UTF-8") }
 
-// A designation's prefix ends at the first digit that follows a letter, so that of "3C 273" is
-// "3c".
+// Marks can come between a prefix and its number, as in "Mel. 111", "NGC #224" and "MCG+07-02-016".
+fn is_mark(c: Char) -> Bool { c is '.' | '#' | '_' | '+' }
+
+// A designation's prefix is what comes before the first digit that follows a letter, without any
+// marks at its end. So that of "3C 273" is "3c", and that of "Pal. 5" is "pal".
 fn prefix_of(key: Key) -> Key? {
-  var has_letter = false
+  var has_letter = false, end: Size = 0
   for (at, c) in unicode.char_indices(text_in(key)) {
-    if has_letter and c.is_digit() { return copy key[..at] }
+    if has_letter and c.is_digit() { return copy key[..end] }
     if unicode.is_letter(c) { has_letter = true }
+    if not is_mark(c) { end = at + c.utf8_size() }
   }
 
   none
@@ -78,9 +82,8 @@ pub spec fn TokenFinder.is_known_prefix(self, text: [Char], prefix: Span, number
     and is_trimmed(text, prefix)
     and (prefix.start == 0 or not is_in_word(text[prefix.start - 1]))
     and @prefix_search.keys.has(plain_key(text[prefix.start..prefix.end]))
-    and ((every i in prefix.end..number { is_gap(text[i]) })
-      or (text[prefix.end - 1] is not '.' | '#' | '_'
-        and every i in prefix.end..number { is_gap(text[i]) or text[i] is '.' | '#' | '_' }))
+    and text[prefix.end - 1] is not '.' | '#' | '_' | '+'
+    and every i in prefix.end..number { is_gap(text[i]) or text[i] is '.' | '#' | '_' | '+' }
 }
 
 // A whole word that isn't an ordinary one, and either touches the digit at `number`, or is in
@@ -157,12 +160,8 @@ fn TokenFinder.prefix_start(
     if is_odd_word(text, word, number) { result is not none }
   }
 
-  prefix_end = run_start(text, number, each => is_gap(each))
-
-  // A known prefix may also be punctuated, as in "Mel. 111" and "NGC #224".
-  marks_start = run_start(text, prefix_end, each => each is '.' | '#' | '_' or is_gap(each))
-  known_start = known_starts.get(prefix_end) else known_starts.get(marks_start)
-  known_start else @unknown_prefix_start(text, prefix_end, number)
+  end = run_start(text, number, each => is_gap(each) or is_mark(each))
+  known_starts.get(end) else @unknown_prefix_start(text, end, number)
 }
 
 // Maps each position at which known prefixes end to the start of the longest.
@@ -212,7 +211,8 @@ fn TokenFinder.unknown_prefix_start(self, text: [Char], end: Size, number_start:
   if ordinary_words.any(ordinary => ordinary.bytes == key) { return none }
   is_joined = end == number_start
   is_acronym = word is not ['A'] | ['I'] and word.all(c => unicode.is_upper(c) or is_accent(c))
-  if is_joined or is_acronym { return start }
+  is_spaced = text[end..number_start].all(c => is_gap(c))
+  if is_joined or (is_acronym and is_spaced) { return start }
   typed = text_in(key).char_list()
   if @prefixes.any(prefix => is_typo_of(typed, prefix)) { start } else { none }
 }
