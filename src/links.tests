@@ -82,6 +82,13 @@ test "a token in the catalog is linked even if another match overlaps it" {
   expect unknown("Leo A 1367", "A 1367\nLeo A") == []
 }
 
+test "a space doesn't change the object of a token that another match overlaps" {
+  catalog = "Leo A\nA 13\nA 1367"
+  expect linked("Leo A 13 67", catalog) == "Leo A, A 1367"
+  expect Linker(parse(catalog)).link(characters("Leo A 13 67")).doubts.size == 1
+  expect unknown("Leo A 13 67", "Leo A\nA 1367") == []
+}
+
 test "a link is doubtful only if it runs on past another object's number" {
   linker = Linker(parse(sky + "\nM51\nM51a\nM1 | M1 Crab"))
   expect linker.link(characters(each("M3 1 hour", "M51 a fine sight"))).doubts.size == 1
