@@ -62,6 +62,19 @@ pub fn Linker.link(self, text: [Char]) -> Links {
     }
   }
 
+  // No mention is just the start of a designation that goes on, as M3 is in "M3 1".
+  claim if @designations.misses_nothing_in(KeyedText(text)) {
+    every span: Span {
+      if is_trimmed(text, span)
+          and stands_alone(text, span)
+          and @catalog.object_named(text[span.start..span.end]) is not none {
+        every mention in result.mentions {
+          if mention.span.start == span.start { span.end <= mention.span.end }
+        }
+      }
+    }
+  }
+
   // Only a token is linked on top of another mention.
   claim every a in result.mentions {
     every b in result.mentions {
