@@ -22,7 +22,8 @@
 
 ## Other rules
 - Of matches that overlap, the leftmost and then the longest wins, so "Orion Nebula" doesn't also link
-  "Orion". A designation-like token that sticks out of the winner is still linked or reported.
+  "Orion". A designation-like token that sticks out of the winner is still reported, or linked by
+  its own longest reading.
 - A token has all the parts of its number. "M31-33" links M31, and is also reported as unknown.
 - A no-break space, an en dash, a minus sign and invisible characters count as spaces or hyphens. A tab
   and an em dash don't, so a designation can't run across either, or across lines.

@@ -47,6 +47,16 @@ spec fn beats(winner: Span, span: Span) -> Bool {
   winner.start < span.start < winner.end or (winner.start == span.start and span.end <= winner.end)
 }
 
+spec fn is_longest(span: Span, matches: [Mention]) -> Bool {
+  every found in matches {
+    if found.span.start == span.start { found.span.end <= span.end }
+  }
+}
+
+spec fn starts_with_token(span: Span, tokens: [Span]) -> Bool {
+  any token in tokens { token.start == span.start and token.end <= span.end }
+}
+
 pub fn Linker.link(self, text: [Char]) -> Links {
   // Each mention is a designation of its object, with no letter or digit on either side.
   claim every mention in result.mentions { is_genuine(mention, @catalog, text) }
@@ -75,14 +85,14 @@ pub fn Linker.link(self, text: [Char]) -> Links {
     }
   }
 
-  // Only a token is linked on top of another mention.
+  // Only what starts with a token is linked on top of another mention.
   claim every a in result.mentions {
     every b in result.mentions {
       a == b
         or a.span.end <= b.span.start
         or b.span.end <= a.span.start
-        or @tokens.find_all(text, KeyedText(text)).has(a.span)
-        or @tokens.find_all(text, KeyedText(text)).has(b.span)
+        or starts_with_token(a.span, @tokens.find_all(text, KeyedText(text)))
+        or starts_with_token(b.span, @tokens.find_all(text, KeyedText(text)))
     }
   }
 
@@ -120,10 +130,11 @@ pub fn Linker.link(self, text: [Char]) -> Links {
   matches = @matches_in(text, keyed)
   chosen = leftmost_longest(matches)
   var mentions = chosen
-  unknown = link_tokens(edit mentions, @tokens.find_all(text, keyed), chosen, @catalog, text)
+  tokens = @tokens.find_all(text, keyed)
+  unknown = link_tokens(edit mentions, tokens, chosen, matches, @catalog, text)
   mentions.sort_by(mention => mention.span.start)
   objects = Set.of(mentions.map(mention => mention.object)).keys()
-  doubts = matches.filter_map(found => doubt_from(found, chosen, text))
+  doubts = matches.filter_map(found => doubt_from(found, mentions, text))
   Links { mentions, objects, unknown, doubts }
 }
 
@@ -150,13 +161,18 @@ fn link_tokens(
   edit mentions: List<Mention>,
   tokens: [Span],
   chosen: [Mention],
+  matches: [Mention],
   catalog: Catalog,
   text: [Char],
 ) -> List<Span> {
   proved require mentions == chosen and every token in tokens { stands_alone(text, token) }
+  proved require every found in matches { is_genuine(found, catalog, text) }
   claim every mention in chosen { mentions.has(mention) }
   claim every mention in mentions {
-    chosen.has(mention) or (tokens.has(mention.span) and is_genuine(mention, catalog, text))
+    chosen.has(mention)
+      or (starts_with_token(mention.span, tokens)
+        and is_longest(mention.span, matches)
+        and is_genuine(mention, catalog, text))
   }
 
   claim every token in tokens {
@@ -167,12 +183,19 @@ fn link_tokens(
     tokens.has(span) and catalog.object_named(text[span.start..span.end]) is none
   }
 
+  longest = longest_by_start(matches)
   var unknown = List<Span>()
   for token in tokens {
     if mention_around(token, chosen) is not none { continue }
 
     // A token that lost to an overlapping match may still be in the catalog, as "A 1367" is in
-    // "Leo A 1367". It can't be called unknown, so it's linked as well.
+    // "Leo A 1367". It can't be called unknown, so it's linked as well, and as far as it goes on.
+    if longest.get(token.start) is some(found) and found.span.covers(token) {
+      mentions.push(found)
+      continue
+    }
+
+    // The catalog has the last word, so that nothing in it is unknown even if the search missed it.
     match mention_at(catalog, text, token) {
       some(mention) => mentions.push(mention)
       none => unknown.push(token)
@@ -180,6 +203,21 @@ fn link_tokens(
   }
 
   unknown
+}
+
+fn longest_by_start(matches: [Mention]) -> Map<Size, Mention> {
+  claim every start, kept in result { kept.span.start == start and matches.has(kept) }
+  claim every found in matches {
+    result.get(found.span.start) is some(kept) and found.span.end <= kept.span.end
+  }
+
+  var longest = Map<Size, Mention>()
+  for found in matches {
+    if longest.get(found.span.start) is some(kept) and found.span.end <= kept.span.end { continue }
+    longest[found.span.start] = found
+  }
+
+  longest
 }
 
 // The mentions have to be in order, and not overlap.
@@ -190,8 +228,9 @@ fn mention_around(span: Span, mentions: [Mention]) -> Mention? {
   if mention.span.covers(span) { mention } else { none }
 }
 
-fn doubt_from(found: Mention, chosen: [Mention], text: [Char]) -> Doubt? {
-  mention = try mention_around(found.span, chosen)
+// The mentions have to be in order of their starts.
+fn doubt_from(found: Mention, mentions: [Mention], text: [Char]) -> Doubt? {
+  mention = try mentions.get(mentions.partition_point(each => each.span.start < found.span.start))
   is_rival = mention.span.start == found.span.start and mention.object != found.object
   if not is_rival or not text[found.span.end - 1].is_digit() { return none }
   Doubt { mention, passed_over: found.object }
@@ -212,7 +251,7 @@ fn mention_at(catalog: Catalog, text: [Char], span: Span) -> Mention? {
 // Boundaries alone would let a space change what's named: "M3 1" would be M3 as well as M31, and
 // "M 31 and" would be the star 31 And as well. So of matches that overlap, only one is kept.
 fn leftmost_longest(matches: [Mention]) -> List<Mention> {
-  claim every mention in result { matches.has(mention) }
+  claim every mention in result { matches.has(mention) and is_longest(mention.span, matches) }
   claim every found in matches {
     any mention in result { beats(mention.span, found.span) }
   }

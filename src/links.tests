@@ -118,6 +118,7 @@ const crowded: [[Str]] = [
   ["M1", "3 M 1"],
   ["31 a"],
   ["a 1", "M3,1"],
+  ["a 13"],
 ]
 
 fn crowded_catalog() -> Text { plain.catalog_text(crowded) }

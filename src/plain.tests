@@ -149,14 +149,7 @@ pub fn Rules.link(self, text: [Char]) -> Outcome {
       continue
     }
 
-    span = Span { start, end }
-    outcome.mentions.push((span, object))
-    for (other_end, other) in readings.reversed() {
-      if other != object and text[other_end - 1].is_digit() {
-        outcome.doubts.push((span, object, other))
-      }
-    }
-
+    outcome.mentions.push((Span { start, end }, object))
     start = end
   }
 
@@ -165,14 +158,23 @@ pub fn Rules.link(self, text: [Char]) -> Outcome {
   })
 
   for token in loose {
-    match @owners.get(key(text[token.start..token.end])) {
-      some(object) => outcome.mentions.push((token, object))
-      none => outcome.unknown.push(token)
+    if @readings(text, token.start).first() is some((end, object)) and end >= token.end {
+      outcome.mentions.push((Span { start: token.start, end }, object))
+    } else {
+      outcome.unknown.push(token)
     }
   }
 
   outcome.mentions.sort_by(((span, _)) => span.start)
-  for (_, object) in outcome.mentions { _ = outcome.objects.push_unique(object) }
+  var doubts = List<(Size, (Span, Int, Int))>()
+  for (span, object) in outcome.mentions {
+    _ = outcome.objects.push_unique(object)
+    for (end, other) in @readings(text, span.start) {
+      if other != object and text[end - 1].is_digit() { doubts.push((end, (span, object, other))) }
+    }
+  }
+
+  outcome.doubts = doubts.sorted_by(((end, _)) => end).map(((_, doubt)) => doubt)
   outcome
 }
 
