@@ -49,6 +49,14 @@ test "spaces, hyphens and case never change the object" {
   expect linked("Ω-cen") == "ω Cen"
 }
 
+test "a hyphen from another script's keyboard is still a hyphen" {
+  expect linked(each("M\u{ff0d}31", "M\u{5be}31", "M3\u{ff0d}1")) == "M31"
+}
+
+test "a designation doesn't run across a word processor's line break" {
+  expect linked("M3\u{2028}1 hour later") == "M3"
+}
+
 test "of matches that overlap, the leftmost and then the longest wins" {
   expect linked("the Orion Nebula") == "M42"
   expect linked("the Orion Nebula, in Orion") == "M42, Orion"
