@@ -9,6 +9,22 @@ test "so are a word processor's spaces and hyphens" {
   expect key("M{gap}31") == "m31"
 }
 
+test "of all Unicode's spaces, dashes and breaks, just the spaces and hyphens are left out" {
+  set_time_limit(120s)
+  var kept = ""
+  for code in 0..0x2_0000 {
+    c = Char.of(u32(code)) else continue
+    match unicode.category(c) {
+      :space_separator | :dash_punctuation => if key("M{c}31") != "m31" { kept.push_char(c) }
+      :control | :line_separator | :paragraph_separator => expect key("M{c}31") != "m31"
+      else => {}
+    }
+  }
+
+  // These are the em dashes, the horizontal bar and the wave dashes.
+  expect kept == "\u{2014}\u{2015}\u{2e3a}\u{2e3b}\u{301c}\u{3030}\u{fe31}\u{fe58}"
+}
+
 test "other marks are part of a key" {
   expect key("BD+16 1591") == "bd+161591"
   expect key("M3.1") == "m3.1"
