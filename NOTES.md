@@ -25,8 +25,9 @@
   "Orion". A designation-like token that sticks out of the winner is still reported, or linked by
   its own longest reading.
 - A token has all the parts of its number. "M31-33" links M31, and is also reported as unknown.
-- A no-break space, an en dash, a minus sign and invisible characters count as spaces or hyphens. A tab
-  and an em dash don't, so a designation can't run across either, or across lines.
+- A space or a hyphen of any script, an en dash, a minus sign and invisible characters count as spaces
+  or hyphens. A tab, an em dash and a wave dash don't, so a designation can't run across them, or across
+  lines.
 - Letters and digits are those of any script. Accents matter, but not how they're encoded, and ’ is '.
   The Turkish ı and İ aren't cases of i. An accent or a vowel sign is part of its word, so it's no
   boundary.

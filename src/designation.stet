@@ -32,16 +32,22 @@ pub fn is_in_word(c: Char) -> Bool {
 }
 
 // A gap is a space or a hyphen, including those that a word processor puts in their place. A tab
-// isn't one, since it separates columns, and nor is an em dash, which separates clauses.
+// or a line break isn't one, since it separates columns or lines.
 pub fn is_gap(c: Char) -> Bool {
   if Int(c) < 128 { return c is ' ' | '-' }
-  is_blank(c) or is_hyphen(c)
+  (is_blank(c) and c is not '\u{85}' | '\u{2028}' | '\u{2029}') or is_hyphen(c)
 }
 
 // White space, or something invisible such as a byte-order mark.
 pub fn is_blank(c: Char) -> Bool { c.is_space() or unicode.is_default_ignorable(c) }
 
-pub fn is_hyphen(c: Char) -> Bool { c is '-' | '\u{2010}'..='\u{2013}' | '\u{2212}' }
+// Em dashes separate clauses, and wave dashes the ends of a range.
+const long_dashes: [Char] = ['—', '―', '⸺', '⸻', '︱', '﹘', '〜', '〰']
+
+pub fn is_hyphen(c: Char) -> Bool {
+  if Int(c) < 128 { return c == '-' }
+  c == '\u{2212}' or (unicode.category(c) is :dash_punctuation and not long_dashes.has(c))
+}
 
 // Accents are split off, since a letter such as ΰ is one character and its capital is two.
 fn folded(c: Char) -> Key {
