@@ -104,6 +104,13 @@ test "a link is doubtful only if it runs on past another object's number" {
     .is_empty()
 }
 
+test "a number in another script's digits is reported and doubted like any other" {
+  catalog = "मेसियर ३\nमेसियर ३१"
+  expect unknown("मेसियर ३२", catalog) == ["मेसियर ३२"]
+  expect unknown("मेसियर ३१-३३", catalog) == ["मेसियर ३१-३३"]
+  expect Linker(parse(catalog)).link(characters("मेसियर ३ १")).doubts.size == 1
+}
+
 // The tests below build texts from a few pieces, so that designations often touch and overlap.
 table Piece | text: Str {
   m         | "M"
