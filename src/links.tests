@@ -167,6 +167,25 @@ test "agrees with a plain search on every text of four pieces" {
   for line in lines { expect_plain_links(linker, rules, line) }
 }
 
+table Digits | zero: Char {
+  arabic     | '٠'
+  devanagari | '०'
+  full_width | '０'
+}
+
+fn Digits.rewrite(self, text: Str) -> Text {
+  text_of(text.chars.map(c => {
+    digit = c.to_digit(10) else return c
+    Char.of(u32(Int(@zero) + Int(digit))) else panic("a script's digits are consecutive")
+  }))
+}
+
+test "the script of the digits changes nothing" (pieces: List<Piece>, digits: Digits) {
+  line = pieces.map(piece => piece.text).join("")
+  expect Linker(parse(digits.rewrite(crowded_catalog()))).link(characters(digits.rewrite(line)))
+    == Linker(parse(crowded_catalog())).link(characters(line))
+}
+
 table Gap | text: Str {
   nothing | ""
   space   | " "
