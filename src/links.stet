@@ -232,7 +232,7 @@ fn mention_around(span: Span, mentions: [Mention]) -> Mention? {
 fn doubt_from(found: Mention, mentions: [Mention], text: [Char]) -> Doubt? {
   mention = try mentions.get(mentions.partition_point(each => each.span.start < found.span.start))
   is_rival = mention.span.start == found.span.start and mention.object != found.object
-  if not is_rival or not text[found.span.end - 1].is_digit() { return none }
+  if not is_rival or not unicode.is_digit(text[found.span.end - 1]) { return none }
   Doubt { mention, passed_over: found.object }
 }
 

@@ -68,7 +68,7 @@ fn is_mark(c: Char) -> Bool { c is '.' | '#' | '_' | '+' }
 fn prefix_of(key: Key) -> Key? {
   var has_letter = false, end: Size = 0
   for (at, c) in unicode.char_indices(text_in(key)) {
-    if has_letter and c.is_digit() { return copy key[..end] }
+    if has_letter and unicode.is_digit(c) { return copy key[..end] }
     if unicode.is_letter(c) { has_letter = true }
     if not is_mark(c) { end = at + c.utf8_size() }
   }
@@ -262,5 +262,5 @@ fn number_end(text: [Char], start: Size) -> Size {
 fn joins_parts(text: [Char], at: Size) -> Bool {
   c = text[at]
   is_joiner = c is '+' | '.' or (is_gap(c) and not c.is_space())
-  is_joiner and text.get(at + 1) is some(next) and next.is_digit()
+  is_joiner and text.get(at + 1) is some(next) and unicode.is_digit(next)
 }
