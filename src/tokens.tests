@@ -48,6 +48,11 @@ test "a typo is one character, however many bytes that takes" {
   expect tokens("saw {token}.", ["Мессье 1", "Boötes 1"]) == [token]
 }
 
+test "a prefix is recognized without its accents, or with a slip in an accented letter" {
+  token = each("Pismis 24", "Lynge 7", "Botes 1")
+  expect tokens("saw {token}.", ["Pişmiş 24", "Lyngå 7", "Boötes 1"]) == [token]
+}
+
 test "a word that's further from a prefix isn't one" {
   expect tokens(each("Mesiar 31", "saw 3", "are 3", "his 8", "stack 30")) == []
 }
