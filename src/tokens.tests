@@ -146,6 +146,23 @@ test "a near miss is a token, however the catalog and the log punctuate its pref
   expect tokens("saw {token}.", [listed]) == [token]
 }
 
+test "any one slip in a long prefix is a token, with its accents or without" {
+  (accented, bare) = each(("Pişmiş", "Pismis"), ("Lyngå", "Lynga"), ("Nguyễn", "Nguyen"))
+  letters = characters(each(accented, bare))
+  at = each(0..letters.size)
+  (before, after) = (text_of(letters[..at]), text_of(letters[at + 1..]))
+  other = each("q", "é")
+  swapped = if at == 0 {
+    text_of(letters)
+  } else {
+    "{text_of(letters[..at - 1])}{letters[at]}{letters[at - 1]}{after}"
+  }
+
+  word =
+    each(before + after, before + other + after, "{before}{other}{letters[at]}{after}", swapped)
+  expect tokens("saw {word} 2.", ["{accented} 1"]) == ["{word} 2"]
+}
+
 // The tests below compare with the plain version. There's a piece for each way that a word can be a
 // prefix or fail to be one, and for each kind of character that can come next to a number.
 table Piece    | text: Str {
