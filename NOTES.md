@@ -31,6 +31,8 @@
 - Letters and digits are those of any script. Accents matter, but not how they're encoded, and ’ is '.
   The Turkish ı and İ aren't cases of i. An accent or a vowel sign is part of its word, so it's no
   boundary.
+- A typo in a prefix is any change to its accents, and at most one slip: two letters swapped or, in a
+  prefix of five letters or more, one added, dropped or wrong. A prefix of one or two letters has none.
 - Entries are in order of date, with undated ones first, and otherwise in the order given. Times are
   ignored. Histories are in the catalog's order, and leave out objects that weren't observed.
 - A line that's blank or has only a date isn't an entry. A log that's named twice is counted twice.

@@ -93,7 +93,9 @@ fn Rules.prefix_before(self, before: [Char]) -> Size? {
       if not before[head.size..].any(c => is_mark(c)) { return start }
     }
 
-    if @prefixes.any(prefix => is_one_typo(lower.bytes, prefix.bytes)) { return start }
+    if @prefixes.any(prefix => is_one_typo(lower.replace("é", "e"), prefix.replace("é", "e"))) {
+      return start
+    }
   }
 
   none
@@ -102,10 +104,11 @@ fn Rules.prefix_before(self, before: [Char]) -> Size? {
 // Tries each slip at each place. In a prefix of three or four letters, only a swap counts.
 pub fn is_one_typo(typed: [u8], meant: [u8]) -> Bool {
   if meant.size < 3 { return false }
+  if typed == meant { return true }
   for at in 1..meant.size {
     var swapped = copy meant
     swapped.swap(at - 1, at)
-    if swapped == typed and typed != meant { return true }
+    if swapped == typed { return true }
   }
 
   if meant.size < 5 { return false }

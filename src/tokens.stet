@@ -52,10 +52,7 @@ pub fn TokenFinder.new(catalog_keys: [Key]) -> TokenFinder {
   }
 
   keys = prefixes.keys()
-  TokenFinder {
-    prefixes: keys.map(key => text_in(key).char_list()),
-    prefix_search: KeySearch(keys),
-  }
+  TokenFinder { prefixes: keys.map(key => without_accents(key)), prefix_search: KeySearch(keys) }
 }
 
 fn text_in(key: Key) -> Str { key.utf8() else panic("a key is UTF-8") }
@@ -213,14 +210,20 @@ fn TokenFinder.unknown_prefix_start(self, text: [Char], end: Size, number_start:
   is_acronym = word is not ['A'] | ['I'] and word.all(c => unicode.is_upper(c) or is_accent(c))
   is_spaced = text[end..number_start].all(c => is_gap(c))
   if is_joined or (is_acronym and is_spaced) { return start }
-  typed = text_in(key).char_list()
+  typed = without_accents(key)
   if @prefixes.any(prefix => is_typo_of(typed, prefix)) { start } else { none }
+}
+
+// A vowel sign belongs to one script, and stays, since it takes the place of a letter.
+fn without_accents(key: Key) -> List<Char> {
+  text_in(key).chars.filter(c => Int(c) < 128 or unicode.script(c) is not :inherited)
 }
 
 // A short prefix is one letter away from too many words, as SAO is from "saw", so there only a swap
 // counts.
 fn is_typo_of(word: [Char], prefix: [Char]) -> Bool {
   if prefix.size < 3 or (word.size - prefix.size).abs() > 1 { return false }
+  if word == prefix { return true }  // Only their accents differed.
   var same = 0
   while same < min(word.size, prefix.size) and word[same] == prefix[same] { same += 1 }
   typed = word[same..]

@@ -235,7 +235,7 @@ test "a typo is what the plain version calls one, for every short word of three 
   }
 
   prefix = each("ab", "abc", "aab", "abca", "abcab", "abbca", "aabcca")
-  for word in words.filter(other => other != prefix) {
+  for word in words {
     expect (word, is_typo_of(word.char_list(), prefix.char_list()))
       == (word, plain.is_one_typo(word, prefix))
   }
