@@ -27,9 +27,28 @@ awk 'BEGIN {
     printf "%d %c%c4\n", year, a, b
 }' > minor_planets
 
+# Prints 17,576 lines, each with another three letters in place of %s.
+each_word() {
+  awk -v line="$1\n" 'BEGIN {
+    for (a = 97; a <= 122; a++) for (b = 97; b <= 122; b++) for (c = 97; c <= 122; c++)
+      printf line, sprintf("%c%c%c", a, b, c)
+  }'
+}
+
+each_word 'K%sberg 1' > discoverers
+each_word 'The %s Nebula' > names
+seq 20000 | sed 's/^/NGC /' > numbers
+
+# Between them, the entries have links, unknown tokens, typos and ordinary words before numbers.
 awk 'BEGIN {
   for (i = 0; i < 50000; i++) print "2004 MN4, seeing 3, exposure 30 s, frames 12, magnitude 18.2"
 }' > survey
 
-expect_times_add minor_planets survey
+each_word 'K%sbreg 2 and NGC 224, by the Owl Nebula, keeping 4 of stacked 9' > visual
+
+for catalog in names numbers discoverers minor_planets; do
+  expect_times_add "$catalog" visual
+  expect_times_add "$catalog" survey
+done
+
 grep -qxF '  2004 MN4 (50,000 entries)' report
