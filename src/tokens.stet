@@ -5,6 +5,7 @@ import ./designation {
   stands_alone,
 }
 import ./search { KeySearch, KeyedText }
+import ./typos { TypoFinder }
 
 // These are recognized even if the keeper's catalog has nothing from them.
 const common_prefixes: [Str] = [
@@ -21,7 +22,7 @@ const ordinary_words: [Str] = [
   "jd", "mjd", "stack", "f", "x",
 ]
 
-pub type TokenFinder { prefixes: List<List<Char>>, pub readonly prefix_search: KeySearch }
+pub type TokenFinder { typos: TypoFinder, pub readonly prefix_search: KeySearch }
 
 pub fn TokenFinder.new(catalog_keys: [Key]) -> TokenFinder {
   // It knows the common prefixes, and that of each designation in the catalog.
@@ -52,7 +53,7 @@ pub fn TokenFinder.new(catalog_keys: [Key]) -> TokenFinder {
   }
 
   keys = prefixes.keys()
-  TokenFinder { prefixes: keys.map(key => without_accents(key)), prefix_search: KeySearch(keys) }
+  TokenFinder { typos: TypoFinder(keys.map(key => text_in(key))), prefix_search: KeySearch(keys) }
 }
 
 fn text_in(key: Key) -> Str { key.utf8() else panic("a key is UTF-8") }
@@ -210,34 +211,7 @@ fn TokenFinder.unknown_prefix_start(self, text: [Char], end: Size, number_start:
   is_acronym = word is not ['A'] | ['I'] and word.all(c => unicode.is_upper(c) or is_accent(c))
   is_spaced = text[end..number_start].all(c => is_gap(c))
   if is_joined or (is_acronym and is_spaced) { return start }
-  typed = without_accents(key)
-  if @prefixes.any(prefix => is_typo_of(typed, prefix)) { start } else { none }
-}
-
-// A vowel sign belongs to one script, and stays, since it takes the place of a letter.
-fn without_accents(key: Key) -> List<Char> {
-  text_in(key).chars.filter(c => Int(c) < 128 or unicode.script(c) is not :inherited)
-}
-
-// A short prefix is one letter away from too many words, as SAO is from "saw", so there only a swap
-// counts.
-fn is_typo_of(word: [Char], prefix: [Char]) -> Bool {
-  if prefix.size < 3 or (word.size - prefix.size).abs() > 1 { return false }
-  if word == prefix { return true }  // Only their accents differed.
-  var same = 0
-  while same < min(word.size, prefix.size) and word[same] == prefix[same] { same += 1 }
-  typed = word[same..]
-  meant = prefix[same..]
-  is_swap = typed.size >= 2
-    and meant.size >= 2
-    and typed[0] == meant[1]
-    and typed[1] == meant[0]
-    and typed[2..] == meant[2..]
-  if prefix.size < 5 { return is_swap }
-  is_extra = typed.size > 0 and typed[1..] == meant
-  is_missing = meant.size > 0 and typed == meant[1..]
-  is_wrong = typed.size > 0 and meant.size > 0 and typed[1..] == meant[1..]
-  is_swap or is_extra or is_missing or is_wrong
+  if @typos.is_typo(text_in(key)) { start } else { none }
 }
 
 // Returns the start of the run of characters that ends at `end` and passes the test.

@@ -86,8 +86,7 @@ test "the catalog can make an ordinary word a prefix" {
 }
 
 test "each common prefix makes a token, and no ordinary word does" {
-  finder = TokenFinder([])
-  expect finder.prefixes.map(prefix => text_of(prefix)) == plain.Rules([]).prefixes
+  expect plain.Rules([]).prefixes == common_prefixes.map(prefix => "{prefix}")
   for word in plain.ordinary_words.words() { expect tokens("{word}8 {word.upper_ascii()} 8") == [] }
   for prefix in plain.Rules([]).prefixes { expect tokens("saw {prefix} 8.") == ["{prefix} 8"] }
 }
@@ -225,18 +224,5 @@ test "agrees with the plain version on any three pieces before a number, or arou
         expect_plain_tokens(finder, rules, "{a.text}1{b.text}{c.text}")
       }
     }
-  }
-}
-
-test "a typo is what the plain version calls one, for every short word of three letters" {
-  var words: List<Text> = [""]
-  for _ in 0..7 {
-    words = [""] + words.flat_map(word => ["{word}a", "{word}b", "{word}c"])
-  }
-
-  prefix = each("ab", "abc", "aab", "abca", "abcab", "abbca", "aabcca")
-  for word in words {
-    expect (word, is_typo_of(word.char_list(), prefix.char_list()))
-      == (word, plain.is_one_typo(word, prefix))
   }
 }

@@ -1,0 +1,28 @@
+import ./plain
+
+fn short_words() -> List<Text> {
+  var words: List<Text> = [""]
+  for _ in 0..7 {
+    words = [""] + words.flat_map(word => ["{word}a", "{word}b", "{word}c"])
+  }
+
+  words
+}
+
+const prefixes: [Str] = ["ab", "abc", "aab", "abca", "abcab", "abbca", "aabcca", "abcabca"]
+
+test "a typo is what the plain version calls one, for every short word of three letters" {
+  prefix = prefixes[each(0..prefixes.size)]
+  finder = TypoFinder([prefix])
+  for word in short_words() {
+    expect (word, finder.is_typo(word)) == (word, plain.is_one_typo(word, prefix))
+  }
+}
+
+test "prefixes that share a half don't hide each other" {
+  finder = TypoFinder(prefixes)
+  for word in short_words() {
+    expect (word, finder.is_typo(word))
+      == (word, prefixes.any(prefix => plain.is_one_typo(word, prefix)))
+  }
+}
