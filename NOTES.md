@@ -3,11 +3,23 @@
 ## Open questions about the spec
 - **Is "M3 1 hour" about M3 or M31?** Spaces inside a designation never matter, so `M3 1` is M31, and
   M3 is never found inside M31. The longest reading wins, and the report lists it under "Links to
-  check".
+  check", but only if the shorter one is in the catalog too. So "M4 2 hours" is M42, with no warning, if
+  the catalog lacks M4. To warn there, we'd have to compare the log's spacing with the catalog's.
+- **Should ordinary text that spells a designation be linked?** By the spec's rule it is, with no
+  warning: M3 in "I'm 3 hours in", M31 in "00h 42 m 31 s", and Leo in "Leopard" if it has a soft hyphen
+  after the o. Links like those could be listed to check.
+- **Should a date in another form be read, or refused?** 2026/09/13, 2026-9-13 and "# 2026-09-13" are
+  just text, so that night's entries keep the date before, with no warning.
 - **What if two real objects differ only by a hyphen,** as Messier's M 17 and Minkowski's M 1-7 do? The
   spec makes them one designation, so such a catalog is refused, and the keeper has to rename one.
 - **What looks like a designation?** The spec doesn't say. We take a catalog prefix and a number, and
-  would rather list too much than miss a typo.
+  would rather list too much than miss a typo. These are still neither linked nor listed: "NGC: 224",
+  "NGC/224" and NGC with a tab or an em dash before its number; the 82 of "M81/82"; and "4U 1700-37" or
+  "AC+79 3888" if the catalog has no 4U or AC. Listing them would list more times and settings too.
+- **Should an unknown token go on past a space?** It doesn't, since "M32 5 times" is about M32. So all
+  unknown Gaia sources are listed as one "Gaia DR3", with their places, and "BD+16 1592" as "BD+16".
+- **How large can a catalog be?** Long ids reach the search's limit of 4 GB at some 500,000 objects
+  (README.md, "Size"). Going further would take another kind of search.
 
 ## Rules that must always hold
 1. An object is linked only where one of its designations is written with no letter or digit on either

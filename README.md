@@ -55,22 +55,23 @@ linked if it's in the catalog, but is never listed as unknown.
   as invalid just when a designation is on two lines, or has no visible letter or digit. Splitting a
   line into designations, and the messages, are only tested.
 - Adding or removing a space or a `-`, or changing the case of A to Z, never changes which catalog
-  designation a spelling is. Other scripts, spaces and hyphens are only tested, and so is the composing
-  of accents, which comes first.
+  designation a spelling is. Other scripts, spaces and hyphens are only tested, and so are the
+  composing of accents, which comes first, and that no other character is ignored.
 
 **An entry**
 - Each line of a log that has more than a date is an entry, and its text is all the rest of that line.
-  Which date it gets is only tested.
+  It gets the nearest date at or above it, and a log is refused as invalid just for a date that doesn't
+  exist. Recognizing a date is only tested.
 - It's linked to an object only where its text has one of that object's designations, with no letter or
   digit on either side. It lists each such object once, and no other.
 - Each designation that's written that way is linked, unless it overlaps a link that starts further
-  left, or a longer one that starts with it.†
-- Each number that follows a known prefix, a word in capitals or a word that touches it (apart from the
-  few such as ISO) is inside a link or an unknown token.† No unknown token is in the catalog. It's only
-  tested that a mistyped prefix counts, which part of a designation is its prefix, just where a token
-  starts and ends, and that nothing else is called unknown.
+  left, or a longer one that starts with it. No link is just the start of a longer designation.†
+- Each number is inside a link or an unknown token, if it follows a known prefix, or any other word that
+  counts as one above.† No unknown token is in the catalog. It's only tested that a mistyped prefix
+  counts, which part of a designation is its prefix, just where a token starts and ends, and that
+  nothing else is called unknown.
 
-† These two hold if extra/multi_search reports every place where a string occurs. The library doesn't
+† These hold if extra/multi_search reports every place where a string occurs. The library doesn't
 prove that of its overlapping search, so it's tested here, against trying every place.
 
 **The report**
@@ -91,3 +92,6 @@ checked at run time, and the proofs say nothing of a run that stops there or run
 ## Size
 Everything is held in memory. 100,000 entries against 50,000 objects take about a second and 130 MB, and
 a million against a million take about ten seconds and 2 GB.
+
+Long ids take far more. 100,000 objects that each have a Gaia and a 2MASS id take 800 MB, and 500,000
+take nearly 4 GB. A catalog whose search tables would take over 4 GB is refused.
