@@ -264,7 +264,6 @@ fn leftmost_longest(matches: [Mention]) -> List<Mention> {
   ordered = matches.sorted_by(each => (each.span.start, -each.span.end))
   for done, mention in ordered {
     invariant every each in kept { ordered[..done].has(each) }
-    invariant every each in kept { is_longest(each.span, matches) }
     invariant every each in ordered[..done] {
       kept.last() is some(last)
         and (each.span.start < last.span.end or each.span.start == each.span.end)

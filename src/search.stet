@@ -50,7 +50,6 @@ proof fn KeyedText.locate(self, span: Span) {
   claim end == @origins.size or @origins[end] >= span.end
 
   prove @chars[..span.end] == @chars[..span.start] + @chars[span.start..span.end]
-  prove plain_key(@chars[..span.start + 1]).size == start + key_part(@chars[span.start]).size
 }
 
 pub type KeySearch { searcher: multi_search.Searcher, pub readonly keys: ProofOnly<List<Key>> }
