@@ -60,7 +60,7 @@ linked if it's in the catalog, but is never listed as unknown.
 
 **An entry**
 - Each line of a log that has more than a date is an entry, and its text is all the rest of that line.
-  It gets the nearest date at or above it, and a log is refused as invalid just for a date that doesn't
+  It gets the nearest date at or above it, and a log in UTF-8 is refused just for a date that doesn't
   exist. Recognizing a date is only tested.
 - It's linked to an object only where its text has one of that object's designations, with no letter or
   digit on either side. It lists each such object once, and no other.
