@@ -19,13 +19,41 @@ test "a time stays in the text" {
 }
 
 test "what isn't shaped like a date is text" {
-  line = each("2026-09-123 M1", "2026-9-12 M1", "2026-09-1é", "M1 2026-09-12")
+  line = each(
+    "2026-09-123 M1",
+    "2026-09-1٣",
+    "2026-009-12",
+    "12026-09-12",
+    "26-09-12",
+    "2026-09",
+    "2026-09/12",
+    "2026.09-12",
+    "2026 09 12",
+    "03/04/20261",
+    "03/04.2026",
+    "13 Sep 2026",
+    "> 2026-09-12",
+    "M1 2026-09-12",
+  )
+
   expect summary(line) == ["1|undated|{line}"]
+  expect summary("2026-09-11\n{line}") == ["2|2026-09-11|{line}"]
 }
 
 test "a date that runs into a word counts, and stays in the text so that the word gains no boundary" {
   line = each("2026-09-12M31", "2026-09-12T3C 273", "2026-09-12ω Cen", "2026-09-12T2130 M1")
   expect summary("2026-09-11\n{line}") == ["2|2026-09-12|{line}"]
+}
+
+test "a short date counts too if it runs into a word, and its line stays whole" {
+  line = each("2026-09-1é", "# 2026/9/1M31")
+  expect summary("2026-08-31\n{line}") == ["2|2026-09-01|{line}"]
+}
+
+test "only the closing marks that touch a date are cut off with it" {
+  expect summary(each("2026-9-12 M1", "(2026-9-12)M1", "**[2026-9-12]**: M1"))
+    == ["1|2026-09-12|M1"]
+  expect summary("2026-09-12 * alf Cen") == ["1|2026-09-12|* alf Cen"]
 }
 
 test "logs that each begin with a byte-order mark keep their dates when they're joined" {
