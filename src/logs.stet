@@ -72,6 +72,20 @@ spec fn date_after(lines: [Str], count: Int) -> time.Date? {
   time.Date.parse(written)
 }
 
+// The line has a date from `start` to `end`, whose numbers are joined at `first` and `second`.
+spec fn has_date(line: [Char], start: Size, first: Size, second: Size, end: Size) -> Bool {
+  start < first < second < end <= line.size
+    and (every at in 0..start {
+      is_blank(line[at]) or is_hyphen(line[at]) or line[at] is '#' | '*' | '[' | '('
+    })
+    and (every at in start..end { at == first or at == second or line[at] is '0'..='9' })
+    and ((is_hyphen(line[first]) and is_hyphen(line[second]))
+      or (line[first] is '/' | '.' and line[second] == line[first]))
+    and second - first - 1 is 1 | 2
+    and (first - start, end - second - 1) is (4, 1 | 2) | (1 | 2, 4)
+    and (end == line.size or not unicode.is_digit(line[end]))
+}
+
 // Returns the line's date, as YYYY-MM-DD, and its text.
 fn split_line(line: Str) -> (Text?, Text) {
   // Only blanks, a date and the marks after it are cut off.
@@ -85,6 +99,11 @@ fn split_line(line: Str) -> (Text?, Text) {
     } else {
       is_blank(whole[at]) or whole[at] is ',' | ';' | ':' or (at == 10 and whole[at] == 'T')
     }
+  }
+
+  // No date is passed over, whichever end its year is at.
+  claim every start: Size, first: Size, second: Size, end: Size {
+    if has_date(whole, start, first, second, end) { result.0 is not none }
   }
 
   chars = unicode.trim(line).char_list()

@@ -82,6 +82,21 @@ table Padding | text: Str {
   zero_width  | "\u{200b}"
 }
 
+table Opening | text: Str {
+  hyphen      | "-"
+  en_dash     | "–"
+  hash        | "#"
+  star        | "*"
+  bracket     | "["
+  parenthesis | "("
+}
+
+table Closing | text: Str {
+  star        | "*"
+  bracket     | "]"
+  parenthesis | ")"
+}
+
 table Hyphen | text: Str {
   ascii      | "-"
   no_break   | "\u{2011}"
@@ -89,22 +104,53 @@ table Hyphen | text: Str {
   minus      | "−"
 }
 
-data WrittenDate { before: List<Padding>, hyphens: [Hyphen; 2], after: List<Padding> }
+type Joiners = hyphens(Hyphen, Hyphen) | slashes | dots
 
-fn WrittenDate.text(self) -> Text {
-  before = @before.map(padding => padding.text).join("")
-  after = @after.map(padding => padding.text).join("")
-  "{before}2026{@hyphens[0].text}10{@hyphens[1].text}03{after}"
+data WrittenDate {
+  day: time.Date,
+  is_padded: [Bool; 2],
+  joiners: Joiners,
+  before: List<(Opening?, Padding)>,
+  closing: List<Closing>,
+  after: List<Padding>,
 }
 
-test "nothing below a date is filed under an earlier one" (date: WrittenDate, rest: Text) {
-  // A digit would make the day a longer number, so there's a comma before one.
+fn WrittenDate.text(self, is_year_last: Bool = false) -> Text {
+  year = @day.year.zero_pad(4)
+  month = @day.month.zero_pad(if @is_padded[0] { 2 } else { 1 })
+  day = @day.day.zero_pad(if @is_padded[1] { 2 } else { 1 })
+  (first, second) = match @joiners {
+    :hyphens(a, b) => (a.text, b.text)
+    :slashes => ("/", "/")
+    :dots => (".", ".")
+  }
+
+  numbers = if is_year_last { [day, month, year] } else { [year, month, day] }
+  before = @before.map(((mark, padding)) => "{mark?.text else ""}{padding.text}").join("")
+  closing = @closing.map(mark => mark.text).join("")
+  after = @after.map(padding => padding.text).join("")
+  "{before}{numbers[0]}{first}{numbers[1]}{second}{numbers[2]}{closing}{after}"
+}
+
+test "nothing below a date is filed under an earlier one" (
+  date: WrittenDate,
+  is_year_last: Bool,
+  rest: Text,
+) {
+  // A digit would make the date's last number a longer one, so there's a comma before one.
   comma = if rest.chars.first() is some(c) and unicode.is_digit(c) { "," } else { "" }
-  entries = parse("log", "2026-09-12\n{date.text()}{comma}{rest.replace("\n", " ")}\nM1")
-  expect entries.size > 0 and entries.all(entry => entry.date == time.Date.parse("2026-10-03"))
+  line = "{date.text(is_year_last)}{comma}{rest.replace("\n", " ")}"
+  entries = parse("log", "2026-09-12\n{line}\nM1")
+  expected: time.Date? = if is_year_last { none } else { date.day }
+  expect entries.size > 0 and entries.all(entry => entry.date == expected)
 }
 
 test "a line that shows only a date, or nothing, isn't an entry" (date: WrittenDate) {
-  blank = date.before.map(padding => padding.text).join("")
-  expect summary("{date.text()}\n{blank}\nM1") == ["3|2026-10-03|M1"]
+  blank = date.before.map(((_, padding)) => padding.text).join("")
+  expect summary("{date.text()}\n{blank}\nM1") == ["3|{date.day}|M1"]
+}
+
+test "a line whose date has its year last stays whole" (date: WrittenDate) {
+  line = "# {date.text(is_year_last: true)} M1"
+  expect summary("{line}\n2026-09-12 M2") == ["1|undated|{line}", "2|2026-09-12|M2"]
 }
