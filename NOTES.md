@@ -8,8 +8,6 @@
 - **Should ordinary text that spells a designation be linked?** By the spec's rule it is, with no
   warning: M3 in "I'm 3 hours in", M31 in "00h 42 m 31 s", and Leo in "Leopard" if it has a soft hyphen
   after the o. Links like those could be listed to check.
-- **Should a date in another form be read, or refused?** 2026/09/13, 2026-9-13 and "# 2026-09-13" are
-  just text, so that night's entries keep the date before, with no warning.
 - **What if two real objects differ only by a hyphen,** as Messier's M 17 and Minkowski's M 1-7 do? The
   spec makes them one designation, so such a catalog is refused, and the keeper has to rename one.
 - **What looks like a designation?** The spec doesn't say. We take a catalog prefix and a number, and
@@ -31,6 +29,8 @@
    catalog is called unknown.
 6. An object's history has every entry that's linked to it, once, and no other.
 7. The report has every entry, link and unknown token.
+8. No entry at or below a date in one of README.md's shapes, year first or year last, is filed under a
+   date from further up the log.
 
 ## Other rules
 - Of matches that overlap, the leftmost and then the longest wins, so "Orion Nebula" doesn't also link
@@ -47,9 +47,10 @@
   prefix of five letters or more, one added, dropped or wrong. A prefix of one or two letters has none.
 - Entries are in order of date, with undated ones first, and otherwise in the order given. Times are
   ignored. Histories are in the catalog's order, and leave out objects that weren't observed.
-- A line that's blank or has only a date isn't an entry. A log that's named twice is counted twice.
+- A line that's blank or has only a year-first date isn't an entry. A log that's named twice is counted twice.
 - Invisible characters don't hide a date or a comment's `#`, and a date can have any of those hyphens. A
-  date that runs into a word, as in 2026-09-13T2130, counts, and stays in the entry's text as well.
+  date that runs into a word, as in 2026-09-13T2130, counts, and its line stays whole as the entry's
+  text, with any marks before the date. One that runs into another digit isn't a date.
 - Unknown tokens that differ only in spaces, hyphens or case are listed as one.
 - Nothing is printed if a file isn't UTF-8, a log has a date that doesn't exist, or a designation has no
   letter or digit. The message gives the line.

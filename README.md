@@ -39,8 +39,19 @@ Both are UTF-8 text.
 - **The catalog** has an object on each line, with its designations separated by `|` or tabs. The
   report uses the first. A line that starts with `#` is a comment. `M31` already covers `M 31` and
   `m-31`, but `Messier 31` and `NGC 0224` are variants that you have to list.
-- **A log** has an entry on each line. A line may start with a date, as YYYY-MM-DD, which holds until
-  the next date in that file.
+- **A log** has an entry on each line. A line may start with a date, which holds until the next date in
+  that file.
+
+## Which dates are read
+- A date is a four-digit year, and then a month and a day of one or two digits each, joined by two
+  hyphens, two `/` or two `.`, as in `2026-09-13`, `2026/9/13` or `2026.09.13`. It's printed as
+  YYYY-MM-DD, and the log is refused if it doesn't exist.
+- It may follow any run of spaces, hyphens, `#`, `*`, `[` and `(`, as in `# 2026-09-13` or
+  `**2026-09-13**`. That run is left out of the entry's text along with the date, and so is any run of
+  `]`, `)` and `*` that touches its end.
+- With the year last, as in `03/04/2026`, nobody can tell the day from the month. Such a date isn't read
+  or checked, and its line stays whole. That line and those below it are undated until the next date.
+- Any other form, such as `13 Sep 2026`, is plain text, so its entries keep the date above.
 
 ## What looks like a designation
 A prefix and then a number. The prefix can be one that your catalog uses or a common one (NGC, Abell,
@@ -59,9 +70,11 @@ linked if it's in the catalog, but is never listed as unknown.
   composing of accents, which comes first, and that no other character is ignored.
 
 **An entry**
-- Each line of a log that has more than a date is an entry, and its text is all the rest of that line.
-  It gets the nearest date at or above it, and a log in UTF-8 is refused just for a date that doesn't
-  exist. Recognizing a date is only tested.
+- Each line of a log that has more than a year-first date and its marks is an entry, and its text is all
+  the rest of that line. No date in the shapes above is passed over. An entry gets the nearest date at
+  or above it, or none if that has its year last, and a log in UTF-8 is refused just for a date that
+  doesn't exist. It's only tested which day a date is read as, which end its year is at, and that
+  nothing else is taken for a date.
 - It's linked to an object only where its text has one of that object's designations, with no letter or
   digit on either side. It lists each such object once, and no other.
 - Each designation that's written that way is linked, unless it overlaps a link that starts further

@@ -4,12 +4,14 @@ import unicode
 import ./designation { is_blank, is_hyphen, is_in_word, text_of }
 
 // The text leaves out the date, whose digits could be taken for part of a designation, unless the
-// date runs into a word.
+// date runs into a word or has its year last.
 pub data Entry { log_name: Text, line_number: Int, date: time.Date?, text: Text }
 
 pub data NoSuchDate { line_number: Int, written: Text }
 
-const date_shape = "0000-00-00"
+type LineDate =
+  | year_first(Text)  // as YYYY-MM-DD, however it was written
+  | year_last         // nobody can tell its day from its month, so it only ends the date above
 
 pub fn parse(log_name: Str, text: Str) -> List<Entry> {
   spec lines = text.lines()
@@ -37,14 +39,15 @@ pub fn parse(log_name: Str, text: Str) -> List<Entry> {
     every i in 1..result.size { result[i - 1].line_number < result[i].line_number }
   }
 
-  // An entry has the date of the nearest line, at or above its own, that has one.
+  // An entry has the date of the nearest line, at or above its own, that has one, and is undated if
+  // that date has its year last.
   claim if succeeds {
     every entry in result { entry.date == date_after(lines, entry.line_number) }
   }
 
   // A log is refused just for a date that doesn't exist.
   claim fails == any line in lines {
-    split_line(line).0 is some(written) and time.Date.parse(written) is none
+    split_line(line).0 is some(:year_first(written)) and time.Date.parse(written) is none
   }
 
   var entries = List<Entry>(), date: time.Date? = none
@@ -53,8 +56,11 @@ pub fn parse(log_name: Str, text: Str) -> List<Entry> {
 
     line_number = index + 1
     (start, rest) = split_line(line)
-    if start is some(written) {
-      date = time.Date.parse(written) else fail NoSuchDate { line_number, written }
+    match start {
+      some(:year_first(written)) => date = time.Date.parse(written)
+        else fail NoSuchDate { line_number, written }
+      some(:year_last) => date = none
+      none => {}
     }
 
     if not rest.is_empty() {
@@ -68,8 +74,11 @@ pub fn parse(log_name: Str, text: Str) -> List<Entry> {
 // The date that holds after this many lines.
 spec fn date_after(lines: [Str], count: Int) -> time.Date? {
   if count <= 0 or count > lines.size { return none }
-  written = split_line(lines[count - 1]).0 else return date_after(lines, count - 1)
-  time.Date.parse(written)
+  match split_line(lines[count - 1]).0 {
+    some(:year_first(written)) => time.Date.parse(written)
+    some(:year_last) => none
+    none => date_after(lines, count - 1)
+  }
 }
 
 // The line has a date from `start` to `end`, whose numbers are joined at `first` and `second`.
@@ -86,18 +95,24 @@ spec fn has_date(line: [Char], start: Size, first: Size, second: Size, end: Size
     and (end == line.size or not unicode.is_digit(line[end]))
 }
 
-// Returns the line's date, as YYYY-MM-DD, and its text.
-fn split_line(line: Str) -> (Text?, Text) {
-  // Only blanks, a date and the marks after it are cut off.
+// Returns the line's date and its text.
+fn split_line(line: Str) -> (LineDate?, Text) {
+  // Only blanks, a date that has its year first, and the marks around it are cut off.
   spec whole = skip_while(unicode.trim(line).char_list(), c => is_blank(c))
+  spec opening = whole.size - skip_while(whole, c => can_open_date(c)).size
+  spec date_end = opening + (date_at_start(whole[opening..]).map(found => found.1) else 0)
   spec cut = whole.size - result.1.char_list().size
   claim cut >= 0 and result.1.char_list() == whole[cut..]
-  claim if result.0 is none { cut == 0 }
+  claim if result.0 is not some(:year_first(_)) { cut == 0 }
   claim every at in 0..cut {
-    if at < 10 {
-      whole[at] is '0'..='9' or is_hyphen(whole[at])
+    if at < opening {
+      is_blank(whole[at]) or is_hyphen(whole[at]) or whole[at] is '#' | '*' | '[' | '('
+    } else if at < date_end {
+      at < opening + 10 and (whole[at] is '0'..='9' | '/' | '.' or is_hyphen(whole[at]))
     } else {
-      is_blank(whole[at]) or whole[at] is ',' | ';' | ':' or (at == 10 and whole[at] == 'T')
+      is_blank(whole[at])
+        or whole[at] is ']' | ')' | '*' | ',' | ';' | ':'
+        or (at == date_end and whole[at] == 'T')
     }
   }
 
@@ -108,36 +123,51 @@ fn split_line(line: Str) -> (Text?, Text) {
 
   chars = unicode.trim(line).char_list()
   shown = skip_while(chars, c => is_blank(c))
-  date = date_at_start(shown) else return (none, text_of(shown))
-  (date, text_of(after_date(shown)))
+  dated = skip_while(shown, c => can_open_date(c))
+  (date, size) = date_at_start(dated) else return (none, text_of(shown))
+  text = if date is :year_last { shown } else { text_after_date(dated[size..]) else shown }
+  (date, text_of(text))
 }
 
-// If the line starts with what's shaped like a date, returns that, with plain hyphens.
-fn date_at_start(line: [Char]) -> Text? {
-  claim if result is not none {
-    line.size >= 10 and every at in 0..10 { line[at] is '0'..='9' or is_hyphen(line[at]) }
-  }
+// A date can be in a heading, a bullet or brackets.
+fn can_open_date(c: Char) -> Bool { is_blank(c) or is_hyphen(c) or c is '#' | '*' | '[' | '(' }
 
-  if line.size < date_shape.size { return none }
-  if line.get(date_shape.size) is some(next) and unicode.is_digit(next) { return none }
-  var date = ""
-  for at, expected in date_shape.bytes {
-    c = line[at]
-    if not (if expected == '0' { c.is_digit() } else { is_hyphen(c) }) { return none }
-    date.push_char(if expected == '0' { c } else { '-' })
+// If the text starts with what's shaped like a date, returns that and its length.
+fn date_at_start(text: [Char]) -> (LineDate, Size)? {
+  first = digits_end(text, 0)
+  joiner = try joiner_at(text, first)
+  second = digits_end(text, first + 1)
+  if joiner_at(text, second) != joiner { return none }
+  end = digits_end(text, second + 1)
+  if text.get(end) is some(next) and unicode.is_digit(next) { return none }
+  numbers = [text[..first], text[first + 1..second], text[second + 1..end]]
+  match (numbers[0].size, numbers[1].size, numbers[2].size) {
+    (4, 1 | 2, 1 | 2) =>
+      (:year_first(numbers.map(digits => text_of(digits).pad_start(2, '0')).join("-")), end)
+    (1 | 2, 1 | 2, 4) => (:year_last, end)
+    else => none
   }
-
-  date
 }
 
-// The text of a line that starts with a date. The T that joins a date to a time isn't part of it.
-fn after_date(line: [Char]) -> [Char] {
-  rest = line[date_shape.size..]
+fn digits_end(text: [Char], start: Size) -> Size {
+  text.size - skip_while(text[start..], c => c.is_digit()).size
+}
+
+// All hyphens count as the same one.
+fn joiner_at(text: [Char], at: Size) -> Char? {
+  c = try text.get(at)
+  if is_hyphen(c) { '-' } else if c is '/' | '.' { c } else { none }
+}
+
+// The entry's text in what follows a date, or none if the date can't be cut off. The T that joins a
+// date to a time isn't part of it.
+fn text_after_date(rest: [Char]) -> [Char]? {
   if rest is ['T', '0'..='9', '0'..='9', ':', ..] { return rest[1..] }
 
   // Cutting between two letters or digits would make a boundary that the line doesn't have.
-  if rest.first() is some(next) and is_in_word(next) { return line }
-  skip_while(rest, c => is_blank(c) or c is ',' | ';' | ':')
+  if rest.first() is some(next) and is_in_word(next) { return none }
+  closed = skip_while(rest, c => c is ']' | ')' | '*')
+  skip_while(closed, c => is_blank(c) or c is ',' | ';' | ':')
 }
 
 fn skip_while(chars: [Char], is_skipped: fn(Char) -> Bool) -> [Char] {
