@@ -217,6 +217,57 @@ test "a heading's date is refused if it doesn't exist" with scenarios {
   })
 }
 
+test "a link is listed to check if the catalog doesn't space or capitalize it that way"
+    with scenarios {
+  log = """
+    M4 2 hours
+    I'm 3 hours in, then M4-2
+    at 00h 42 m 31 s
+    m 3 1 hour
+    Sh2 155, Sh 2-155, h 3945, m-3, m31, M 42
+    m 4 2
+    """
+  expected = """
+    Entries (6)
+      undated     log:1  M42
+      undated     log:2  M3 | M42
+      undated     log:3  M31
+      undated     log:4  M31
+      undated     log:5  Sh2-155 | h 3945 | M3 | M31 | M42
+      undated     log:6  M42
+
+    Objects observed (5 of 5)
+      M42 (4 entries)
+        undated     log:1  M4 2 hours
+        undated     log:2  I'm 3 hours in, then M4-2
+        undated     log:5  Sh2 155, Sh 2-155, h 3945, m-3, m31, M 42
+        undated     log:6  m 4 2
+      M3 (2 entries)
+        undated     log:2  I'm 3 hours in, then M4-2
+        undated     log:5  Sh2 155, Sh 2-155, h 3945, m-3, m31, M 42
+      M31 (3 entries)
+        undated     log:3  at 00h 42 m 31 s
+        undated     log:4  m 3 1 hour
+        undated     log:5  Sh2 155, Sh 2-155, h 3945, m-3, m31, M 42
+      Sh2-155 (1 entry)
+        undated     log:5  Sh2 155, Sh 2-155, h 3945, m-3, m31, M 42
+      h 3945 (1 entry)
+        undated     log:5  Sh2 155, Sh 2-155, h 3945, m-3, m31, M 42
+
+    Unknown designations (0)
+
+    Links to check (6)
+      log:1  "M4 2" was read as M42
+      log:2  "m 3" was read as M3
+      log:2  "M4-2" was read as M42
+      log:3  "m 31" was read as M31
+      log:4  "m 3 1" was read as M31, not M3
+      log:6  "m 4 2" was read as M42
+
+    """
+  expect_report("M42\nM3\nM31\nSh2-155\nh 3945", log, expected)
+}
+
 // The tests below compare the whole report with the plain version's.
 const objects: plain.Names = [
   ["M3", "NGC 5272"],
