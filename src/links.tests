@@ -146,7 +146,7 @@ fn expect_plain_links(linker: Linker, rules: plain.Rules, line: Str) {
   expect links.objects.map(object => Int(object)) == expected.objects
   expect links.unknown == expected.unknown
   expect links.doubts.map(doubt => {
-    (doubt.mention.span, Int(doubt.mention.object), Int(doubt.passed_over))
+    (doubt.mention.span, Int(doubt.mention.object), some(Int(doubt.passed_over)))
   }) == expected.doubts
 }
 
@@ -205,6 +205,37 @@ test "any respelling of a designation names its object alone" (changes: [(Gap, B
     expect linked("({spelling})", crowded_catalog()) == names[0]
     expect unknown("({spelling})", crowded_catalog()) == []
   }
+}
+
+// A way to write M123, with a gap before each digit.
+data Spelling { is_small: Bool, gaps: [Gap; 3] }
+
+fn Spelling.text(self) -> Text {
+  "{if @is_small { "m" } else { "M" }}{@gaps[0].text}1{@gaps[1].text}2{@gaps[2].text}3"
+}
+
+type Listed = List<Spelling> where 1 <= it.size <= 3
+
+test "a link is doubted once, if the catalog never spells it so" (listed: Listed, used: Spelling) {
+  is_split = [1, 2].any(at => {
+    used.gaps[at] is not :nothing and listed.all(other => other.gaps[at] is :nothing)
+  })
+
+  is_stray = used.is_small and used.gaps[0] is :space and listed.all(other => not other.is_small)
+
+  // How the object's other designations are spelled makes no difference.
+  linker = Linker(parse("h 1 2 3 | {listed.map(other => other.text()).join(" | ")}"))
+  links = linker.link(characters("saw {used.text()} hours in"))
+  expect links.objects.size == 1
+  expect links.doubts.size == if is_split or is_stray { 1 } else { 0 }
+}
+
+test "a warning never changes what's linked" (pieces: List<Piece>) {
+  // This catalog is in small letters and has every gap, so no link's spelling is doubted.
+  lenient = crowded_catalog().lower_ascii().chars.map(c => "{c} ").join("")
+  text = characters(pieces.map(piece => piece.text).join(""))
+  expect Links { ..Linker(parse(lenient)).link(text), doubts: [] }
+    == Links { ..Linker(parse(crowded_catalog())).link(text), doubts: [] }
 }
 
 test "any text can be linked with any designation" (spelling: Text, before: Text, after: Text) {

@@ -284,6 +284,8 @@ table Phrase  | text: Str {
   m31_again   | "andromeda galaxy"
   ngc22       | "NGC22"
   doubtful    | "M3 1 hour"
+  split       | "NGC 52 72"
+  contraction | "I'm 3 hours in"
   overlapping | "Leo A 1367"
   partly      | "M31-33"
   unknown     | "NGC 2244"

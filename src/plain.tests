@@ -32,13 +32,14 @@ const common_prefixes = """
   """
 pub const ordinary_words = "iso sqm nelm fov fwhm mag alt az ra dec pa ut utc gmt jd mjd stack f x"
 
-pub type Rules { owners: Map<Text, Int>, pub readonly prefixes: List<Text> }
+pub type Rules { owners: Map<Text, Int>, spellings: List<Text>, pub readonly prefixes: List<Text> }
 
 pub fn Rules.new(objects: Names) -> Rules {
-  var owners = Map<Text, Int>(), prefixes = List<Text>()
+  var owners = Map<Text, Int>(), spellings = List<Text>(), prefixes = List<Text>()
   for prefix in common_prefixes.words() { prefixes.push(prefix) }
   for object, names in objects {
     for name in names {
+      spellings.push(name)
       chars = key(name.char_list()).char_list()
       owners[written(chars)] = object
       for at, c in chars {
@@ -49,7 +50,7 @@ pub fn Rules.new(objects: Names) -> Rules {
     }
   }
 
-  Rules { owners, prefixes }
+  Rules { owners, spellings, prefixes }
 }
 
 // Tries a token at each digit that isn't in the last one.
@@ -136,11 +137,33 @@ pub fn Rules.readings(self, text: [Char], start: Size) -> List<(Size, Int)> {
   readings
 }
 
+// The key of what comes before each space or hyphen that's between two digits.
+fn splits(text: [Char]) -> List<Text> {
+  var found = List<Text>()
+  for at, c in text {
+    if not is_gap(c) { continue }
+    (before, after) = (key(text[..at]), key(text[at..]))
+    if before.bytes.last() is some('0'..='9') and after.bytes.first() is some('0'..='9') {
+      found.push(before)
+    }
+  }
+
+  found
+}
+
+fn Rules.is_spelled_oddly(self, link: [Char]) -> Bool {
+  listed = @spellings.map(name => name.char_list()).filter(name => key(name) == key(link))
+  if splits(link).any(split => listed.all(name => not splits(name).has(split))) { return true }
+  link is ['a'..='z', ' ' | '\u{a0}', ..]
+    and link[1..].first_where(c => c is not ' ' | '\u{a0}') is some('0'..='9')
+    and listed.all(name => is_capital(name[0]))
+}
+
 pub data Outcome {
   mentions: List<(Span, Int)> = [],
   objects: List<Int> = [],
   unknown: List<Span> = [],
-  doubts: List<(Span, Int, Int)> = [],  // a mention, and the object that it passed over
+  doubts: List<(Span, Int, Int?)> = [],  // a mention, and any object that it passed over
 }
 
 pub fn Rules.link(self, text: [Char]) -> Outcome {
@@ -169,15 +192,17 @@ pub fn Rules.link(self, text: [Char]) -> Outcome {
   }
 
   outcome.mentions.sort_by(((span, _)) => span.start)
-  var doubts = List<(Size, (Span, Int, Int))>()
   for (span, object) in outcome.mentions {
     _ = outcome.objects.push_unique(object)
-    for (end, other) in @readings(text, span.start) {
-      if other != object and text[end - 1].is_digit() { doubts.push((end, (span, object, other))) }
+    rivals = @readings(text, span.start)
+      .filter(((end, other)) => { other != object and text[end - 1].is_digit() })
+
+    for (_, other) in rivals.reversed() { outcome.doubts.push((span, object, other)) }
+    if rivals.is_empty() and @is_spelled_oddly(text[span.start..span.end]) {
+      outcome.doubts.push((span, object, none))
     }
   }
 
-  outcome.doubts = doubts.sorted_by(((end, _)) => end).map(((_, doubt)) => doubt)
   outcome
 }
 
@@ -208,8 +233,9 @@ pub fn report(objects: Names, given: [Entry]) -> Text {
       }
     }
 
-    for (span, object, other) in outcome.doubts {
-      reading = "was read as {objects[object][0]}, not {objects[other][0]}"
+    for (span, object, rival) in outcome.doubts {
+      var reading = "was read as {objects[object][0]}"
+      if rival is some(other) { reading.add(", not {objects[other][0]}") }
       doubts.push("  {entry.place}  \"{written(text[span.start..span.end])}\" {reading}\n")
     }
   }
