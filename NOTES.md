@@ -1,13 +1,6 @@
 # Notes
 
 ## Open questions about the spec
-- **Is "M3 1 hour" about M3 or M31?** Spaces inside a designation never matter, so `M3 1` is M31, and
-  M3 is never found inside M31. The longest reading wins, and the report lists it under "Links to
-  check", but only if the shorter one is in the catalog too. So "M4 2 hours" is M42, with no warning, if
-  the catalog lacks M4. To warn there, we'd have to compare the log's spacing with the catalog's.
-- **Should ordinary text that spells a designation be linked?** By the spec's rule it is, with no
-  warning: M3 in "I'm 3 hours in", M31 in "00h 42 m 31 s", and Leo in "Leopard" if it has a soft hyphen
-  after the o. Links like those could be listed to check.
 - **What if two real objects differ only by a hyphen,** as Messier's M 17 and Minkowski's M 1-7 do? The
   spec makes them one designation, so such a catalog is refused, and the keeper has to rename one.
 - **What looks like a designation?** The spec doesn't say. We take a catalog prefix and a number, and
@@ -31,6 +24,7 @@
 7. The report has every entry, link and unknown token.
 8. No entry at or below a date in one of README.md's shapes, year first or year last, is filed under a
    date from further up the log.
+9. A warning never changes which objects an entry is linked to.
 
 ## Other rules
 - Of matches that overlap, the leftmost and then the longest wins, so "Orion Nebula" doesn't also link
@@ -40,6 +34,9 @@
 - A space or a hyphen of any script, an en dash, a minus sign and invisible characters count as spaces
   or hyphens. A tab, an em dash and a wave dash don't, so a designation can't run across them, or across
   lines.
+- A link's spaces and hyphens are compared with the catalog's place by place, so "Sh2-15 5" is listed to
+  check against "Sh2-155". Only spellings of that designation count, and not the object's others. An
+  invisible character counts as a space there.
 - Letters and digits are those of any script. Accents matter, but not how they're encoded, and ’ is '.
   The Turkish ı and İ aren't cases of i. An accent or a vowel sign is part of its word, so it's no
   boundary.

@@ -60,6 +60,18 @@ word of letters counts if it's in capitals (`XYZ 12`) or touches the number (`xy
 such as ISO and SQM. A name that isn't a prefix and a number, such as `47 Tuc` or `Crab Nebula`, is
 linked if it's in the catalog, but is never listed as unknown.
 
+## Links to check
+Spaces inside a designation never matter and the longest reading wins, so ordinary text can spell one by
+chance. Such a link is still made, but it's listed under "Links to check" if:
+- It runs on past the number of another object, as in `"M3 1" was read as M31, not M3`.
+- It has a space or a hyphen between two digits, where no catalog spelling of that designation has
+  either, as in `"M4 2" was read as M42`.
+- It starts with one small letter (a to z), spaces and a digit, and every catalog spelling of that
+  designation starts with a capital, as with the `m 3` of "I'm 3 hours in".
+
+The last two give a link one line at most, and none if it has a line of the first kind. An entry's lines
+are in the order that its links start.
+
 ## What's proved
 **The catalog**
 - Each designation names the object of its own line, and nothing else names one. A catalog is refused

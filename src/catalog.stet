@@ -1,13 +1,18 @@
 // The catalog: a line for each object, with its designations separated by | or by tabs.
 import unicode
 import ./designation { Key, characters, is_alphanumeric, is_blank, key_of }
+import ./spellings { Spellings }
 
 pub type ObjectId = index of Catalog.objects
 
 // An object is called by the first designation on its line.
 pub data Object { name: Text, line_number: Int }
 
-pub type Catalog { pub readonly objects: List<Object>, owners: Map<Key, ObjectId> }
+pub type Catalog {
+  pub readonly objects: List<Object>,
+  pub readonly spellings: Spellings,
+  owners: Map<Key, ObjectId>,
+}
   claim every _, object in @owners { Int(object) < @objects.size }
 
 pub type Mistake = no_letter_or_digit | taken_by(Object)
@@ -67,7 +72,8 @@ pub fn parse(text: Str) -> Catalog {
     }
   }
 
-  var catalog = Catalog { objects: [], owners: Map() }, problems = List<Problem>()
+  var catalog = Catalog { objects: [], spellings: Spellings(), owners: Map() }
+  var problems = List<Problem>()
   for index, line in text.lines() {
     invariant if problems.is_empty() {
       every i in 0..index {
@@ -191,6 +197,7 @@ fn Catalog.add_designation(edit self, spelling: [Char], object: ObjectId) {
   if key.is_empty() or not spelling.any(c => is_alphanumeric(c)) { fail Mistake.no_letter_or_digit }
   if @owners.get(key) is some(owner) and owner != object { fail Mistake.taken_by(@objects[owner]) }
   @owners[key] = object
+  @spellings.add(spelling)
 }
 
 // The object that a key names.

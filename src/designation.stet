@@ -38,6 +38,9 @@ pub fn is_gap(c: Char) -> Bool {
   (is_blank(c) and c is not '\u{85}' | '\u{2028}' | '\u{2029}') or is_hyphen(c)
 }
 
+// Any gap but a hyphen, so it can be invisible.
+pub fn is_space(c: Char) -> Bool { is_gap(c) and not is_hyphen(c) }
+
 // White space, or something invisible such as a byte-order mark.
 pub fn is_blank(c: Char) -> Bool { c.is_space() or unicode.is_default_ignorable(c) }
 

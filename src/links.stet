@@ -21,14 +21,16 @@ pub fn Linker.new(take catalog: Catalog) -> Linker {
 
 pub data Mention { span: Span, object: ObjectId }
 
-// A mention that runs on past the number of another object, as "M3 1" does in "M3 1 hour".
-pub data Doubt { mention: Mention, passed_over: ObjectId }
+// A mention that runs on past the number of another object, as "M3 1" does in "M3 1 hour". If it
+// passes over none, it's spelled in a way that the catalog never is, as "m 3" is in "I'm 3 hours
+// in".
+pub data Doubt { mention: Mention, passed_over: ObjectId? }
 
 pub data Links {
   mentions: List<Mention>,  // from left to right
   objects: List<ObjectId>,  // in order of first mention
   unknown: List<Span>,      // from left to right
-  doubts: List<Doubt>,
+  doubts: List<Doubt>,      // from left to right
 }
 
 spec fn is_genuine(mention: Mention, catalog: Catalog, text: [Char]) -> Bool {
@@ -134,7 +136,7 @@ pub fn Linker.link(self, text: [Char]) -> Links {
   unknown = link_tokens(edit mentions, tokens, chosen, matches, @catalog, text)
   mentions.sort_by(mention => mention.span.start)
   objects = Set.of(mentions.map(mention => mention.object)).keys()
-  doubts = matches.filter_map(found => doubt_from(found, mentions, text))
+  doubts = doubts_about(mentions, matches, @catalog, text)
   Links { mentions, objects, unknown, doubts }
 }
 
@@ -229,6 +231,25 @@ fn mention_around(span: Span, mentions: [Mention]) -> Mention? {
 }
 
 // The mentions have to be in order of their starts.
+fn doubts_about(
+  mentions: [Mention],
+  matches: [Mention],
+  catalog: Catalog,
+  text: [Char],
+) -> List<Doubt> {
+  var doubts = matches.filter_map(found => doubt_from(found, mentions, text))
+  doubted = Set.of(doubts.map(doubt => doubt.mention.span.start))
+  for mention in mentions {
+    if doubted.has(mention.span.start) { continue }
+    if catalog.spellings.is_unusual(text[mention.span.start..mention.span.end]) {
+      doubts.push(Doubt { mention, passed_over: none })
+    }
+  }
+
+  doubts.sort_by(doubt => doubt.mention.span.start)
+  doubts
+}
+
 fn doubt_from(found: Mention, mentions: [Mention], text: [Char]) -> Doubt? {
   mention = try mentions.get(mentions.partition_point(each => each.span.start < found.span.start))
   is_rival = mention.span.start == found.span.start and mention.object != found.object

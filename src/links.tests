@@ -97,11 +97,34 @@ test "a space doesn't change the object of a token that another match overlaps" 
   expect unknown("Leo A 13 67", "Leo A\nA 1367") == []
 }
 
-test "a link is doubtful only if it runs on past another object's number" {
+test "a link is doubtful if it runs on past another object's number" {
   linker = Linker(parse(sky + "\nM51\nM51a\nM1 | M1 Crab"))
   expect linker.link(characters(each("M3 1 hour", "M51 a fine sight"))).doubts.size == 1
   expect linker.link(characters(each("M31", "M 31 and", "M3, 1", "Orion Nebula", "M1 Crab"))).doubts
     .is_empty()
+}
+
+fn doubted(line: Str, catalog_text: Str) -> List<Text> {
+  text = characters(line)
+  Linker(parse(catalog_text)).link(text).doubts.map(doubt => {
+    text_of(text[doubt.mention.span.start..doubt.mention.span.end])
+  })
+}
+
+test "a split is only usual between the digits where the catalog has one" {
+  expect doubted("Sh2 155, Sh21-55, Sh2-15 5 times", "Sh2-155") == ["Sh21-55", "Sh2-15 5"]
+}
+
+test "a word processor's spaces and hyphens are doubted as plain ones are" {
+  expect doubted("m\u{a0}42, m–42, M4–2", "M42") == ["m\u{a0}42", "M4–2"]
+}
+
+test "a byte-order mark doesn't hide the catalog's capital" {
+  expect doubted("I'm 3 hours in", "\u{feff}M3") == ["m 3"]
+}
+
+test "doubts are in the order that their links start, even if those overlap" {
+  expect doubted("Q1 A 2-3-4-5", "Q1 A 23\nQ1 A 234\nA 2\nA 2345") == ["Q1 A 2-3-4", "A 2-3-4-5"]
 }
 
 test "a number in another script's digits is reported and doubted like any other" {
@@ -146,7 +169,7 @@ fn expect_plain_links(linker: Linker, rules: plain.Rules, line: Str) {
   expect links.objects.map(object => Int(object)) == expected.objects
   expect links.unknown == expected.unknown
   expect links.doubts.map(doubt => {
-    (doubt.mention.span, Int(doubt.mention.object), some(Int(doubt.passed_over)))
+    (doubt.mention.span, Int(doubt.mention.object), doubt.passed_over.map(other => Int(other)))
   }) == expected.doubts
 }
 

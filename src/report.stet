@@ -152,7 +152,7 @@ fn doubt_lines(catalog: Catalog, linked: LinkedEntry) -> Text {
 }
 
 fn doubt_line(catalog: Catalog, entry: Entry, doubt: DoubtfulLink) -> Text {
-  name = name_of(catalog, doubt.object)
-  other = name_of(catalog, doubt.passed_over)
-  line("  {place(entry)}  \"{doubt.spelling}\" was read as {name}, not {other}")
+  var reading = name_of(catalog, doubt.object)
+  if doubt.passed_over is some(other) { reading.add(", not {name_of(catalog, other)}") }
+  line("  {place(entry)}  \"{doubt.spelling}\" was read as {reading}")
 }

@@ -4,7 +4,7 @@ import ./designation { Key, characters, key_of, text_of }
 import ./links { Linker, has_no_repeats }
 import ./logs { Entry }
 
-pub data DoubtfulLink { spelling: Text, object: ObjectId, passed_over: ObjectId }
+pub data DoubtfulLink { spelling: Text, object: ObjectId, passed_over: ObjectId? }
 
 pub type LinkedEntry {
   pub readonly entry: Entry,
