@@ -268,6 +268,30 @@ test "a link is listed to check if the catalog doesn't space or capitalize it th
   expect_report("M42\nM3\nM31\nSh2-155\nh 3945", log, expected)
 }
 
+test "a colon between a prefix and its number doesn't hide a token" with scenarios {
+  log = """
+    NGC: 224, Seeing: 3, ISO: 800
+    ngc:224 and Mesier: 31
+    NGC 224: 3 arms
+    """
+  expected = """
+    Entries (3)
+      undated     log:1  (no object)
+      undated     log:2  (no object)
+      undated     log:3  NGC 224
+
+    Objects observed (1 of 2)
+      NGC 224 (1 entry)
+        undated     log:3  NGC 224: 3 arms
+
+    Unknown designations (2)
+      NGC: 224  log:1, log:2
+      Mesier: 31  log:2
+
+    """
+  expect_report("NGC 224\nMessier 31", log, expected)
+}
+
 // The tests below compare the whole report with the plain version's.
 const objects: plain.Names = [
   ["M3", "NGC 5272"],
