@@ -15,7 +15,7 @@ pub fn key(text: [Char]) -> Text {
 
 fn is_gap(c: Char) -> Bool { c is ' ' | '-' | '\u{a0}' | '–' }
 
-fn is_mark(c: Char) -> Bool { c is '.' | '#' | '_' | '+' }
+fn is_mark(c: Char) -> Bool { c is '.' | ':' | '#' | '_' | '+' }
 
 fn is_capital(c: Char) -> Bool { c is 'A'..='Z' | 'É' }
 

@@ -80,8 +80,8 @@ pub spec fn TokenFinder.is_known_prefix(self, text: [Char], prefix: Span, number
     and is_trimmed(text, prefix)
     and (prefix.start == 0 or not is_in_word(text[prefix.start - 1]))
     and @prefix_search.keys.has(plain_key(text[prefix.start..prefix.end]))
-    and text[prefix.end - 1] is not '.' | '#' | '_' | '+'
-    and every i in prefix.end..number { is_gap(text[i]) or text[i] is '.' | '#' | '_' | '+' }
+    and text[prefix.end - 1] is not '.' | ':' | '#' | '_' | '+'
+    and every i in prefix.end..number { is_gap(text[i]) or text[i] is '.' | ':' | '#' | '_' | '+' }
 }
 
 // A whole word that isn't an ordinary one, and either touches the digit at `number`, or is in

@@ -72,6 +72,10 @@ test "ordinary numbers aren't tokens" {
     == []
 }
 
+test "a colon doesn't make a prefix of a label" {
+  expect tokens(each("Seeing: 3", "ISO: 800", "RA:12", "XYZ: 12")) == []
+}
+
 test "a token takes in its accents" {
   token = each("x\u{301}m31", "M31\u{301}")
   expect tokens("saw {token}.") == [token]
@@ -137,7 +141,7 @@ test "a designation from a common catalog is noticed in the form that it's publi
   expect tokens("saw {designation}.").first() is some(token) and designation.starts_with(token)
 }
 
-const separators: [Str] = ["", " ", "-", ".", ". ", "#", " #", "_", "+", " +"]
+const separators: [Str] = ["", " ", "-", ".", ". ", ":", ": ", " : ", "#", " #", "_", "+", " +"]
 
 test "a near miss is a token, however the catalog and the log punctuate its prefix" {
   listed = "Kemble{separators[each(0..separators.size)]}1"
@@ -184,6 +188,7 @@ table Piece    | text: Str {
   hyphen       | "-"
   en_dash      | "–"
   dot          | "."
+  colon        | ":"
   hash         | "#"
   underscore   | "_"
   plus         | "+"
