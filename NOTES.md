@@ -4,7 +4,7 @@
 - **What if two real objects differ only by a hyphen,** as Messier's M 17 and Minkowski's M 1-7 do? The
   spec makes them one designation, so such a catalog is refused, and the keeper has to rename one.
 - **What looks like a designation?** The spec doesn't say. We take a catalog prefix and a number, and
-  would rather list too much than miss a typo. These are still neither linked nor listed: "NGC: 224",
+  would rather list too much than miss a typo. These are still neither linked nor listed:
   "NGC/224" and NGC with a tab or an em dash before its number; the 82 of "M81/82"; and "4U 1700-37" or
   "AC+79 3888" if the catalog has no 4U or AC. Listing them would list more times and settings too.
 - **Should an unknown token go on past a space?** It doesn't, since "M32 5 times" is about M32. So all

@@ -55,9 +55,9 @@ Both are UTF-8 text.
 
 ## What looks like a designation
 A prefix and then a number. The prefix can be one that your catalog uses or a common one (NGC, Abell,
-3C), also with a typo (`Mesier 31`), and can have `.`, `#`, `_` or `+` after it (`Mel. 111`). Any other
-word of letters counts if it's in capitals (`XYZ 12`) or touches the number (`xyz12`), apart from a few
-such as ISO and SQM. A name that isn't a prefix and a number, such as `47 Tuc` or `Crab Nebula`, is
+3C), also with a typo (`Mesier 31`), and can have `.`, `:`, `#`, `_` or `+` after it (`Mel. 111`). Any
+other word of letters counts if it's in capitals (`XYZ 12`) or touches the number (`xyz12`), apart from a
+few such as ISO and SQM. A name that isn't a prefix and a number, such as `47 Tuc` or `Crab Nebula`, is
 linked if it's in the catalog, but is never listed as unknown.
 
 ## Links to check

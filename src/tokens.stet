@@ -58,8 +58,8 @@ pub fn TokenFinder.new(catalog_keys: [Key]) -> TokenFinder {
 
 fn text_in(key: Key) -> Str { key.utf8() else panic("a key is UTF-8") }
 
-// Marks can come between a prefix and its number, as in "Mel. 111", "NGC #224" and "MCG+07-02-016".
-fn is_mark(c: Char) -> Bool { c is '.' | '#' | '_' | '+' }
+// Marks can come between a prefix and its number, as in "Mel. 111", "NGC: 224" and "MCG+07-02-016".
+fn is_mark(c: Char) -> Bool { c is '.' | ':' | '#' | '_' | '+' }
 
 // A designation's prefix is what comes before the first digit that follows a letter, without any
 // marks at its end. So that of "3C 273" is "3c", and that of "Pal. 5" is "pal".
