@@ -292,6 +292,39 @@ test "a colon between a prefix and its number doesn't hide a token" with scenari
   expect_report("NGC 224\nMessier 31", log, expected)
 }
 
+test "an unknown token takes in a long number that no link has" with scenarios {
+  log = """
+    Gaia DR3 123456789 and Gaia DR3 987654321 55555
+    gaia dr3  123456789, Gaia DR3 2097892993556529664
+    M31 213045
+    M32 2130 UT
+    M32 99942 Apophis
+    """
+  expected = """
+    Entries (5)
+      undated     log:1  (no object)
+      undated     log:2  Star A
+      undated     log:3  M31
+      undated     log:4  (no object)
+      undated     log:5  99942 Apophis
+
+    Objects observed (3 of 3)
+      M31 (1 entry)
+        undated     log:3  M31 213045
+      Star A (1 entry)
+        undated     log:2  gaia dr3  123456789, Gaia DR3 2097892993556529664
+      99942 Apophis (1 entry)
+        undated     log:5  M32 99942 Apophis
+
+    Unknown designations (3)
+      Gaia DR3 123456789  log:1, log:2
+      Gaia DR3 987654321  log:1
+      M32  log:4, log:5
+
+    """
+  expect_report("M31\nStar A | Gaia DR3 2097892993556529664\n99942 Apophis", log, expected)
+}
+
 // The tests below compare the whole report with the plain version's.
 const objects: plain.Names = [
   ["M3", "NGC 5272"],
