@@ -190,6 +190,29 @@ test "agrees with a plain search on every text of four pieces" {
   for line in lines { expect_plain_links(linker, rules, line) }
 }
 
+test "agrees with a plain search on what can follow a token" {
+  names: plain.Names = [["M31"], ["Leo A"], ["A 7 12345"], ["12345 Ada"], ["32 123456"], ["6 Hebe"]]
+  linker = Linker(parse(plain.catalog_text(names)))
+  rules = plain.Rules(names)
+  for token in ["M31", "M32", "M 32", "M31-33", "Leo A 7", "Gaia DR3"] {
+    for gap in [" ", "  ", "\u{a0}", "-", " - ", "\t", ", "] {
+      for number in ["1234", "1234a", "1234-5", "12345", "123456", "12345a", "12345-6"] {
+        for rest in ["", ".", " 54321", " Ada", " Hebe"] {
+          expect_plain_links(linker, rules, "{token}{gap}{number}{rest}")
+        }
+      }
+    }
+  }
+}
+
+type SourceId = Int where it >= 10_000
+
+test "an unknown source is listed with all of its id" (ids: List<SourceId>) {
+  survey = each("Gaia DR3", "Gaia EDR3", "UCAC4")
+  sources = ids.map(id => "{survey} {id}")
+  expect unknown(sources.join(" and ")) == sources
+}
+
 table Digits | zero: Char {
   arabic     | '٠'
   devanagari | '०'

@@ -347,6 +347,8 @@ table Phrase  | text: Str {
   partly      | "M31-33"
   unknown     | "NGC 2244"
   respelled   | "ngc-2244"
+  source      | "Gaia DR3 12345"
+  next_source | "Gaia DR3 12346"
   mistyped    | "Mesier 3"
   nothing     | "clouds"
 }

@@ -59,15 +59,17 @@ pub fn Rules.tokens(self, text: [Char]) -> List<Span> {
   for at, c in text {
     if at < end or not c.is_digit() { continue }
     start = @prefix_before(text[..at]) else continue
-    end = at
-    while is_in_word(text, end) or text[end..] is ['+' | '.' | '-' | '–', '0'..='9', ..] {
-      end += 1
-    }
-
+    end = number_end(text, at)
     tokens.push(Span { start, end })
   }
 
   tokens
+}
+
+fn number_end(text: [Char], start: Size) -> Size {
+  var end = start
+  while is_in_word(text, end) or text[end..] is ['+' | '.' | '-' | '–', '0'..='9', ..] { end += 1 }
+  end
 }
 
 fn without_separator(text: [Char]) -> [Char] {
@@ -188,6 +190,16 @@ pub fn Rules.link(self, text: [Char]) -> Outcome {
       outcome.mentions.push((Span { start: token.start, end }, object))
     } else {
       outcome.unknown.push(token)
+    }
+  }
+
+  for edit token in outcome.unknown {
+    var next = token.end
+    while text.get(next) is some(' ' | '\u{a0}') { next += 1 }
+    digits = text.slice(next, next + 5) else continue
+    is_linked = outcome.mentions.any(((span, _)) => span.start < next + 5 and next < span.end)
+    if digits.all(c => c.is_digit()) and not is_linked {
+      token = Span { start: token.start, end: number_end(text, next) }
     }
   }
 
