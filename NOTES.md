@@ -7,8 +7,6 @@
   would rather list too much than miss a typo. These are still neither linked nor listed:
   "NGC/224" and NGC with a tab or an em dash before its number; the 82 of "M81/82"; and "4U 1700-37" or
   "AC+79 3888" if the catalog has no 4U or AC. Listing them would list more times and settings too.
-- **Should an unknown token go on past a space?** It doesn't, since "M32 5 times" is about M32. So all
-  unknown Gaia sources are listed as one "Gaia DR3", with their places, and "BD+16 1592" as "BD+16".
 - **How large can a catalog be?** Long ids reach the search's limit of 4 GB at some 500,000 objects
   (README.md, "Size"). Going further would take another kind of search.
 
@@ -30,7 +28,8 @@
 - Of matches that overlap, the leftmost and then the longest wins, so "Orion Nebula" doesn't also link
   "Orion". A designation-like token that sticks out of the winner is still reported, or linked by
   its own longest reading.
-- A token has all the parts of its number. "M31-33" links M31, and is also reported as unknown.
+- A token has all the parts of its number. "M31-33" links M31, and is also reported as unknown. So has
+  the further number that an unknown token takes in, as in "UCAC4 12345-6a".
 - A space or a hyphen of any script, an en dash, a minus sign and invisible characters count as spaces
   or hyphens. A tab, an em dash and a wave dash don't, so a designation can't run across them, or across
   lines.

@@ -60,6 +60,10 @@ other word of letters counts if it's in capitals (`XYZ 12`) or touches the numbe
 few such as ISO and SQM. A name that isn't a prefix and a number, such as `47 Tuc` or `Crab Nebula`, is
 linked if it's in the catalog, but is never listed as unknown.
 
+If spaces and then five or more digits follow an unknown token, it takes in that one further number
+(`Gaia DR3 123456789`), unless a link has those digits. A linked designation takes in nothing, so
+`M31 213045` is just M31.
+
 ## Links to check
 Spaces inside a designation never matter and the longest reading wins, so ordinary text can spell one by
 chance. Such a link is still made, but it's listed under "Links to check" if:

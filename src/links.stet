@@ -3,7 +3,7 @@ import unicode
 import ./catalog { Catalog, ObjectId }
 import ./designation { Key, Span, can_end_at, can_start_at, is_trimmed, plain_key, stands_alone }
 import ./search { KeySearch, KeyedText }
-import ./tokens { TokenFinder, is_odd_word }
+import ./tokens { TokenFinder, id_after, is_odd_word }
 
 pub type Linker { pub readonly catalog: Catalog, designations: KeySearch, tokens: TokenFinder }
   claim every key: Key {
@@ -59,6 +59,11 @@ spec fn starts_with_token(span: Span, tokens: [Span]) -> Bool {
   any token in tokens { token.start == span.start and token.end <= span.end }
 }
 
+spec fn is_token_or_with_id(span: Span, token: Span, text: [Char]) -> Bool {
+  span.start == token.start
+    and (span.end == token.end or (id_after(text, token) is some(id) and span.end == id.end))
+}
+
 pub fn Linker.link(self, text: [Char]) -> Links {
   // Each mention is a designation of its object, with no letter or digit on either side.
   claim every mention in result.mentions { is_genuine(mention, @catalog, text) }
@@ -106,9 +111,10 @@ pub fn Linker.link(self, text: [Char]) -> Links {
 
   claim has_no_repeats(result.objects)
 
-  // Each token is linked or unknown.
+  // Each token is linked, or is unknown by itself or with the id after it.
   claim every token in @tokens.find_all(text, KeyedText(text)) {
-    result.unknown.has(token) or any mention in result.mentions { mention.span.covers(token) }
+    (any span in result.unknown { is_token_or_with_id(span, token, text) })
+      or any mention in result.mentions { mention.span.covers(token) }
   }
 
   // So no number that follows a prefix is passed over.
@@ -133,8 +139,9 @@ pub fn Linker.link(self, text: [Char]) -> Links {
   chosen = leftmost_longest(matches)
   var mentions = chosen
   tokens = @tokens.find_all(text, keyed)
-  unknown = link_tokens(edit mentions, tokens, chosen, matches, @catalog, text)
+  unlinked = link_tokens(edit mentions, tokens, chosen, matches, @catalog, text)
   mentions.sort_by(mention => mention.span.start)
+  unknown = with_ids(unlinked, mentions, @catalog, text)
   objects = Set.of(mentions.map(mention => mention.object)).keys()
   doubts = doubts_about(mentions, matches, @catalog, text)
   Links { mentions, objects, unknown, doubts }
@@ -205,6 +212,21 @@ fn link_tokens(
   }
 
   unknown
+}
+
+// Lets each unknown token take in the id after it, unless a mention has the id's digits.
+fn with_ids(unknown: [Span], mentions: [Mention], catalog: Catalog, text: [Char]) -> List<Span> {
+  if unknown.is_empty() { return [] }
+  var is_linked = List.filled(text.size, false)
+  for mention in mentions { is_linked[mention.span.start..mention.span.end].fill(true) }
+  unknown.map(token => {
+    id = id_after(text, token) else return token
+    if is_linked[id.start] { return token }
+
+    // As in link_tokens, nothing in the catalog is called unknown even if the search missed it.
+    if catalog.object_named(text[token.start..id.end]) is not none { return token }
+    Span { start: token.start, end: id.end }
+  })
 }
 
 fn longest_by_start(matches: [Mention]) -> Map<Size, Mention> {

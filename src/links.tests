@@ -210,7 +210,7 @@ type SourceId = Int where it >= 10_000
 test "an unknown source is listed with all of its id" (ids: List<SourceId>) {
   survey = each("Gaia DR3", "Gaia EDR3", "UCAC4")
   sources = ids.map(id => "{survey} {id}")
-  expect unknown(sources.join(" and ")) == sources
+  expect unknown(sources.join(" and "), "Gaia EDR3 1") == sources
 }
 
 table Digits | zero: Char {

@@ -1,8 +1,8 @@
 // Finds the tokens that look like designations: a prefix and then a number, as in "NGC 9999".
 import unicode
 import ./designation {
-  Key, Span, can_end_at, can_start_at, is_accent, is_gap, is_in_word, is_trimmed, key_of, plain_key,
-  stands_alone,
+  Key, Span, can_end_at, can_start_at, is_accent, is_gap, is_in_word, is_space, is_trimmed, key_of,
+  plain_key, stands_alone,
 }
 import ./search { KeySearch, KeyedText }
 import ./typos { TypoFinder }
@@ -223,6 +223,20 @@ fn run_start(text: [Char], end: Size, belongs: fn(Char) -> Bool) -> Size {
   var start = end
   while start > 0 and belongs(text[start - 1]) { start -= 1 }
   start
+}
+
+// A shorter number after a token is likelier to be a time or a count, as in "M32 2130 UT".
+const fewest_id_digits = 5
+
+// The number that comes after a token and spaces, if it's long enough to be an id, as in
+// "Gaia DR3 123456789".
+pub fn id_after(text: [Char], token: Span) -> Span? {
+  claim if result is some(id) { token.end <= id.start < id.end <= text.size }
+
+  start = token.end + try text[token.end..].find_where(c => not is_space(c))
+  digits = try text.slice(start, start + fewest_id_digits)
+  if not digits.all(c => unicode.is_digit(c)) { return none }
+  Span { start, end: number_end(text, start) }
 }
 
 // A number takes in any letters after it, and further parts, as in "5194A" and "1919+21.5".
