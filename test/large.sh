@@ -41,6 +41,13 @@ expect_line '  undated     stdin:1  NGC 22'
 expect_line 'Unknown designations (200000)'
 test "$(grep -c '^  UGC [0-9]*  stdin:1$' report)" = 200000
 
+# Nor with the number of its doubtful links and unknown ids.
+awk 'BEGIN { for (i = 0; i < 200000; i++) printf "PGC 70 001, Gaia DR3 %d, ", 10000 + i }' \
+  | "$PROGRAM" catalog - > report
+expect_line 'Links to check (200000)'
+test "$(grep -cxF '  stdin:1  "PGC 70 001" was read as NGC 1' report)" = 200000
+test "$(grep -c '^  Gaia DR3 [0-9]*  stdin:1$' report)" = 200000
+
 code=0
 "$PROGRAM" catalog missing 2> errors || code=$?
 test "$code" = 2
