@@ -1,14 +1,7 @@
 # Notes
 
 ## Open questions about the spec
-- **What if two real objects differ only by a hyphen,** as Messier's M 17 and Minkowski's M 1-7 do? The
-  spec makes them one designation, so such a catalog is refused, and the keeper has to rename one.
-- **What looks like a designation?** The spec doesn't say. We take a catalog prefix and a number, and
-  would rather list too much than miss a typo. These are still neither linked nor listed:
-  "NGC/224" and NGC with a tab or an em dash before its number; the 82 of "M81/82"; and "4U 1700-37" or
-  "AC+79 3888" if the catalog has no 4U or AC. Listing them would list more times and settings too.
-- **How large can a catalog be?** Long ids reach the search's limit of 4 GB at some 500,000 objects
-  (README.md, "Size"). Going further would take another kind of search.
+None.
 
 ## Rules that must always hold
 1. An object is linked only where one of its designations is written with no letter or digit on either
@@ -28,8 +21,8 @@
 - Of matches that overlap, the leftmost and then the longest wins, so "Orion Nebula" doesn't also link
   "Orion". A designation-like token that sticks out of the winner is still reported, or linked by
   its own longest reading.
-- A token has all the parts of its number. "M31-33" links M31, and is also reported as unknown. So has
-  the further number that an unknown token takes in, as in "UCAC4 12345-6a".
+- A token has all the parts of its number. "M31-33" links M31, and is also reported as unknown. The
+  further number that an unknown token takes in is whole too, as in "UCAC4 12345-6a".
 - A space or a hyphen of any script, an en dash, a minus sign and invisible characters count as spaces
   or hyphens. A tab, an em dash and a wave dash don't, so a designation can't run across them, or across
   lines.
@@ -43,7 +36,8 @@
   prefix of five letters or more, one added, dropped or wrong. A prefix of one or two letters has none.
 - Entries are in order of date, with undated ones first, and otherwise in the order given. Times are
   ignored. Histories are in the catalog's order, and leave out objects that weren't observed.
-- A line that's blank or has only a year-first date isn't an entry. A log that's named twice is counted twice.
+- A line that's blank or has only a year-first date isn't an entry. A log that's named twice is counted
+  twice.
 - Invisible characters don't hide a date or a comment's `#`, and a date can have any of those hyphens. A
   date that runs into a word, as in 2026-09-13T2130, counts, and its line stays whole as the entry's
   text, with any marks before the date. One that runs into another digit isn't a date.

@@ -76,6 +76,16 @@ chance. Such a link is still made, but it's listed under "Links to check" if:
 The last two give a link one line at most, and none if it has a line of the first kind. An entry's lines
 are in the order that its links start.
 
+## Limits
+- The longest reading wins, so "M3 1 hour" is about M31 if the catalog has it.
+- Hyphens never matter, so Messier's `M 17` and Minkowski's `M 1-7` are one designation. A catalog that
+  has both is refused, and you have to rename one.
+- Some mentions may be neither linked nor listed: `NGC/224`, a prefix with a tab or an em dash after it,
+  the 82 of `M81/82`, and `4U 1700-37` if the catalog has nothing from 4U.
+- An unknown token doesn't take in a further number of under five digits, so `BD+16 1592` is listed as
+  `BD+16`.
+- A catalog of long ids can have about 500,000 objects (see "Size").
+
 ## What's proved
 **The catalog**
 - Each designation names the object of its own line, and nothing else names one. A catalog is refused
@@ -88,17 +98,17 @@ are in the order that its links start.
 **An entry**
 - Each line of a log that has more than a year-first date and its marks is an entry, and its text is all
   the rest of that line. No date in the shapes above is passed over. An entry gets the nearest date at
-  or above it, or none if that has its year last, and a log in UTF-8 is refused just for a date that
-  doesn't exist. It's only tested which day a date is read as, which end its year is at, and that
-  nothing else is taken for a date.
+  or above it, or none if that has its year last, and a log in UTF-8 is refused just for a year-first
+  date that doesn't exist. It's only tested which day a date is read as, which end its year is at, just
+  where it ends, and that nothing else is taken for a date.
 - It's linked to an object only where its text has one of that object's designations, with no letter or
   digit on either side. It lists each such object once, and no other.
 - Each designation that's written that way is linked, unless it overlaps a link that starts further
   left, or a longer one that starts with it. No link is just the start of a longer designation.†
 - Each number is inside a link or an unknown token, if it follows a known prefix, or any other word that
   counts as one above.† No unknown token is in the catalog. It's only tested that a mistyped prefix
-  counts, which part of a designation is its prefix, just where a token starts and ends, and that
-  nothing else is called unknown.
+  counts, which part of a designation is its prefix, just where a token starts and ends, when it takes
+  in a further number, and that nothing else is called unknown.
 
 † These hold if extra/multi_search reports every place where a string occurs. The library doesn't
 prove that of its overlapping search, so it's tested here, against trying every place.
