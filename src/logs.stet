@@ -134,6 +134,11 @@ fn can_open_date(c: Char) -> Bool { is_blank(c) or is_hyphen(c) or c is '#' | '*
 
 // If the text starts with what's shaped like a date, returns that and its length.
 fn date_at_start(text: [Char]) -> (LineDate, Size)? {
+  claim if result is some((_, size)) {
+    8 <= size <= min(text.size, 10)
+      and every at in 0..size { text[at] is '0'..='9' | '/' | '.' or is_hyphen(text[at]) }
+  }
+
   first = digits_end(text, 0)
   joiner = try joiner_at(text, first)
   second = digits_end(text, first + 1)
