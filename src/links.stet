@@ -22,8 +22,7 @@ pub fn Linker.new(take catalog: Catalog) -> Linker {
 pub data Mention { span: Span, object: ObjectId }
 
 // A mention that runs on past the number of another object, as "M3 1" does in "M3 1 hour". If it
-// passes over none, it's spelled in a way that the catalog never is, as "m 3" is in "I'm 3 hours
-// in".
+// passes over none, the catalog never spells it that way, as with the "m 3" of "I'm 3 hours in".
 pub data Doubt { mention: Mention, passed_over: ObjectId? }
 
 pub data Links {
@@ -252,7 +251,8 @@ fn mention_around(span: Span, mentions: [Mention]) -> Mention? {
   if mention.span.covers(span) { mention } else { none }
 }
 
-// The mentions have to be in order of their starts.
+// The mentions have to be in order of their starts. One that passes over another object isn't
+// doubted for its spelling as well.
 fn doubts_about(
   mentions: [Mention],
   matches: [Mention],
@@ -272,6 +272,7 @@ fn doubts_about(
   doubts
 }
 
+// The mentions have to be in order of their starts.
 fn doubt_from(found: Mention, mentions: [Mention], text: [Char]) -> Doubt? {
   mention = try mentions.get(mentions.partition_point(each => each.span.start < found.span.start))
   is_rival = mention.span.start == found.span.start and mention.object != found.object
