@@ -5,24 +5,31 @@ None.
 
 ## Rules that must always hold
 1. An object is linked only where one of its designations is written with no letter or digit on either
-   side. M3 is never found inside M31.
+   side, or by shorthand that the report shows. M3 is never found inside M31.
 2. Spaces, hyphens and letter case inside a designation never change which object it names.
 3. No designation names two objects.
 4. An entry lists each object that it mentions, and lists it once.
-5. Every designation-like token is either linked or reported as unknown, and nothing that's in the
-   catalog is called unknown.
+5. Every designation-like token is linked, read as shorthand or reported as unknown. Every number that
+   shorthand stands for is linked or reported as unknown. Nothing that's in the catalog is called unknown.
 6. An object's history has every entry that's linked to it, once, and no other.
-7. The report has every entry, link and unknown token.
+7. The report has every entry, link, unknown token and shorthand list.
 8. No entry at or below a date in one of README.md's shapes, year first or year last, is filed under a
    date from further up the log.
 9. A warning never changes which objects an entry is linked to.
+10. Shorthand only adds: every link that's made without it is still made.
 
 ## Other rules
 - Of matches that overlap, the leftmost and then the longest wins, so "Orion Nebula" doesn't also link
   "Orion". A designation-like token that sticks out of the winner is still reported, or linked by
   its own longest reading.
-- A token has all the parts of its number. "M31-33" links M31, and is also reported as unknown. The
+- A token has all the parts of its number. "M31-45" links M31, and is also reported as unknown. The
   further number that an unknown token takes in is whole too, as in "UCAC4 12345-6a".
+- A token that lies within shorthand isn't unknown, so it takes in no further number: "M65-66 213045" is
+  just M65 and M66. One that sticks out of a list, as "M42+43+20x" does, is still reported whole.
+- In shorthand, `and` is in small letters, and `,and` counts as `, and`. A number has further numbers
+  only if nothing but hyphens comes between, so "M13, 20--21" has no list and "M13, 20 - 21" has M20.
+- A shorthand number keeps its leading zeros, and they count as digits. Those inside a range are padded
+  as its first is, so "NGC 0098-0100" has NGC 0099.
 - A space or a hyphen of any script, an en dash, a minus sign and invisible characters count as spaces
   or hyphens. A tab, an em dash and a wave dash don't, so a designation can't run across them, or across
   lines.
