@@ -1,4 +1,4 @@
-// crossid CATALOG LOG...
+// crossid [--no-shorthand] CATALOG LOG...
 //
 // Reads the files, and prints the report. Nothing is printed unless every file can be used.
 import cli
@@ -13,8 +13,9 @@ import ./season
 
 // Links observing log entries to the objects of a catalog.
 data Options {
-  catalog: cli.File,  // an object on each line, with its designations separated by | or tabs
-  logs: LogFiles,     // an entry on each line, after an optional YYYY-MM-DD (- is standard input)
+  catalog: cli.File,   // an object on each line, with its designations separated by | or tabs
+  logs: LogFiles,      // an entry on each line, after an optional YYYY-MM-DD (- is standard input)
+  no_shorthand: Bool,  // don't read lists and ranges, such as M81/82 and M36-38
 }
 
 type LogFiles = List<cli.FileOrDash> where it.size > 0
@@ -100,13 +101,13 @@ fn run(options: Options) {
         identical(file, options.catalog)
           and identical(files, options.logs)
           and identical(used, loaded.catalog)
-          and written == season.cross_identify(loaded, entries)
+          and written == season.cross_identify(loaded, entries, not options.no_shorthand)
       }
     }
   }
 
   linker = read_catalog(options.catalog)
-  linked = season.cross_identify(linker, read_logs(options.logs))
+  linked = season.cross_identify(linker, read_logs(options.logs), not options.no_shorthand)
   report.write(linker.catalog, linked) catch e { fail Failure.output_lost(e) }
 }
 

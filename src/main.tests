@@ -16,11 +16,11 @@ fn refusal(message: Str) -> CommandResult {
   CommandResult { exit_code: 2, stderr: "crossid: {message}\n" }
 }
 
-fn expect_report(catalog_text: Str, log: Str, expected: Str) {
+fn expect_report(catalog_text: Str, log: Str, expected: Str, options: Str = "") {
   with_tool(() => {
     write_file("catalog", catalog_text)
     write_file("log", log)
-    expect run_command("catalog log") == CommandResult { stdout: expected }
+    expect run_command("{options}catalog log") == CommandResult { stdout: expected }
   })
 }
 
@@ -323,6 +323,131 @@ test "an unknown token takes in a long number that no link has" with scenarios {
 
     """
   expect_report("M31\nStar A | Gaia DR3 2097892993556529664\n99942 Apophis", log, expected)
+}
+
+test "a list links each of its numbers, and is shown" with scenarios {
+  log = """
+    2026-03-14 M82/81 in one field
+    M95, 96, and 105; ngc 869 & 884
+    2026-03-13 NGC 3031 + 3034, so M82 again
+    Sh2-155 / 157 and M95 and 96
+    """
+  expected = """
+    Entries (4)
+      2026-03-13  log:3  M81 | M82
+      2026-03-13  log:4  Sh2-155 | Sh2-157 | M95 | M96
+      2026-03-14  log:1  M82 | M81
+      2026-03-14  log:2  M95 | M96 | M105 | NGC 869 | NGC 884
+
+    Objects observed (9 of 9)
+      M81 (2 entries)
+        2026-03-13  log:3  NGC 3031 + 3034, so M82 again
+        2026-03-14  log:1  M82/81 in one field
+      M82 (2 entries)
+        2026-03-13  log:3  NGC 3031 + 3034, so M82 again
+        2026-03-14  log:1  M82/81 in one field
+      M95 (2 entries)
+        2026-03-13  log:4  Sh2-155 / 157 and M95 and 96
+        2026-03-14  log:2  M95, 96, and 105; ngc 869 & 884
+      M96 (2 entries)
+        2026-03-13  log:4  Sh2-155 / 157 and M95 and 96
+        2026-03-14  log:2  M95, 96, and 105; ngc 869 & 884
+      M105 (1 entry)
+        2026-03-14  log:2  M95, 96, and 105; ngc 869 & 884
+      NGC 869 (1 entry)
+        2026-03-14  log:2  M95, 96, and 105; ngc 869 & 884
+      NGC 884 (1 entry)
+        2026-03-14  log:2  M95, 96, and 105; ngc 869 & 884
+      Sh2-155 (1 entry)
+        2026-03-13  log:4  Sh2-155 / 157 and M95 and 96
+      Sh2-157 (1 entry)
+        2026-03-13  log:4  Sh2-155 / 157 and M95 and 96
+
+    Unknown designations (0)
+
+    Shorthand (6)
+      log:3  "NGC 3031 + 3034" was read as M81 | M82
+      log:4  "Sh2-155 / 157" was read as Sh2-155 | Sh2-157
+      log:4  "M95 and 96" was read as M95 | M96
+      log:1  "M82/81" was read as M82 | M81
+      log:2  "M95, 96, and 105" was read as M95 | M96 | M105
+      log:2  "ngc 869 & 884" was read as NGC 869 | NGC 884
+
+    """
+  names = "M81 | NGC 3031\nM82 | NGC 3034\nM95\nM96\nM105\nNGC 869\nNGC 884\nSh2-155\nSh2-157"
+  expect_report(names, log, expected)
+}
+
+test "a list's numbers can be unknown, but are never links to check" with scenarios {
+  log = """
+    M33, then M31/32/33 and NCG 22
+    M3 1 hour, m 31, 32 and 110
+    """
+  expected = """
+    Entries (2)
+      undated     log:1  M31 | M32
+      undated     log:2  M31 | M32 | M110
+
+    Objects observed (3 of 4)
+      M31 (2 entries)
+        undated     log:1  M33, then M31/32/33 and NCG 22
+        undated     log:2  M3 1 hour, m 31, 32 and 110
+      M32 (2 entries)
+        undated     log:1  M33, then M31/32/33 and NCG 22
+        undated     log:2  M3 1 hour, m 31, 32 and 110
+      M110 (1 entry)
+        undated     log:2  M3 1 hour, m 31, 32 and 110
+
+    Unknown designations (2)
+      M33  log:1
+      NCG 22  log:1
+
+    Links to check (2)
+      log:2  "M3 1" was read as M31, not M3
+      log:2  "m 31" was read as M31
+
+    Shorthand (2)
+      log:1  "M31/32/33" was read as M31 | M32 | M33 (unknown)
+      log:2  "m 31, 32 and 110" was read as M31 | M32 | M110
+
+    """
+  expect_report("M3\nM31\nM32\nM110", log, expected)
+}
+
+test "--no-shorthand reads no lists or ranges" with scenarios {
+  log = """
+    M81/82
+    M65-66
+    """
+  expected = """
+    Entries (2)
+      undated     log:1  M81
+      undated     log:2  M65
+
+    Objects observed (2 of 4)
+      M65 (1 entry)
+        undated     log:2  M65-66
+      M81 (1 entry)
+        undated     log:1  M81/82
+
+    Unknown designations (1)
+      M65-66  log:2
+
+    """
+  expect_report("M65\nM66\nM81\nM82", log, expected, "--no-shorthand ")
+}
+
+test "a token that lies within a list isn't unknown, and takes in no id" with scenarios {
+  with_tool(() => {
+    report = run_command("sky -", input: "M3+31\nM3+31 213045\nM3+31+20x\nM3+4 and M5").stdout
+    expect report.contains("designations (3)\n  M3+31+20x  stdin:3\n  M4  stdin:4\n  M5  stdin:4\n")
+  })
+}
+
+test "a token inside the number after a list is still unknown" with scenarios {
+  with_tool(() => {
+    expect run_command("sky -", input: "M3+31 12345+3C9").stdout.contains("(1)\n  3C9  stdin:1\n")
+  })
 }
 
 // The tests below compare the whole report with the plain version's.

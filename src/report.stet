@@ -2,12 +2,14 @@
 import io
 import printf
 import ./catalog { Catalog, ObjectId }
+import ./designation { text_of }
 import ./logs { Entry }
-import ./season { DoubtfulLink, LinkedEntry, Season, UnknownToken }
+import ./season { DoubtfulLink, LinkedEntry, Season, ShorthandList, UnknownToken }
+import ./shorthand { Member }
 
 pub fn write(catalog: Catalog, season: Season) fails io.Error {
-  // Each entry, history, unknown token and doubtful link is printed once, in order, below its
-  // title.
+  // Each entry, history, unknown token, doubtful link and list is printed once, in order, below
+  // its title.
   spec all_histories = season.histories()
   spec all_tokens = season.unknown_tokens().values()
   claim if succeeds {
@@ -20,6 +22,8 @@ pub fn write(catalog: Catalog, season: Season) fails io.Error {
         + all_tokens.flat_map(token => unknown_line(season, token).bytes)
         + doubts_title(season).bytes
         + season.entries.flat_map(linked => doubt_lines(catalog, linked).bytes)
+        + lists_title(season).bytes
+        + season.entries.flat_map(linked => list_lines(catalog, linked).bytes)
   }
 
   write_section(
@@ -40,6 +44,7 @@ pub fn write(catalog: Catalog, season: Season) fails io.Error {
     token => unknown_line(season, token),
   )
   write_section(doubts_title(season), season.entries, linked => doubt_lines(catalog, linked))
+  write_section(lists_title(season), season.entries, linked => list_lines(catalog, linked))
 }
 
 fn write_section<T>(title: Str, items: [T], text: fn(T) -> Text) fails io.Error {
@@ -155,4 +160,31 @@ fn doubt_line(catalog: Catalog, entry: Entry, doubt: DoubtfulLink) -> Text {
   var reading = name_of(catalog, doubt.object)
   if doubt.passed_over is some(other) { reading.add(", not {name_of(catalog, other)}") }
   line("  {place(entry)}  \"{doubt.spelling}\" was read as {reading}")
+}
+
+fn lists_title(season: Season) -> Text {
+  count = season.entries.sum(linked => linked.lists.size)
+  if count == 0 { "" } else { "\nShorthand ({count})\n" }
+}
+
+fn list_lines(catalog: Catalog, linked: LinkedEntry) -> Text {
+  claim result.bytes == linked.lists.flat_map(list => list_line(catalog, linked.entry, list).bytes)
+
+  var text = ""
+  for list in linked.lists { text.add(list_line(catalog, linked.entry, list)) }
+  text
+}
+
+fn list_line(catalog: Catalog, entry: Entry, list: ShorthandList) -> Text {
+  // It quotes the list, and names all of its members.
+  spec all_names = list.members.map(member => member_name(catalog, member))
+  claim result == line("  {place(entry)}  \"{list.spelling}\" was read as {all_names.join(" | ")}")
+
+  names = list.members.map(member => member_name(catalog, member))
+  line("  {place(entry)}  \"{list.spelling}\" was read as {names.join(" | ")}")
+}
+
+fn member_name(catalog: Catalog, member: Member) -> Text {
+  object = member.object else return "{text_of(member.spelling)} (unknown)"
+  name_of(catalog, object)
 }

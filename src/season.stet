@@ -3,14 +3,18 @@ import ./catalog { ObjectId }
 import ./designation { Key, characters, key_of, text_of }
 import ./links { Linker, has_no_repeats }
 import ./logs { Entry }
+import ./shorthand { Member, all_objects, all_unknown, lists_in }
 
 pub data DoubtfulLink { spelling: Text, object: ObjectId, passed_over: ObjectId? }
+
+pub data ShorthandList { spelling: Text, members: List<Member> }
 
 pub type LinkedEntry {
   pub readonly entry: Entry,
   pub readonly objects: List<ObjectId>,
   pub readonly unknown: List<Text>,
   pub readonly doubts: List<DoubtfulLink>,
+  pub readonly lists: List<ShorthandList>,
 }
   claim has_no_repeats(@objects)
 
@@ -19,39 +23,55 @@ pub type Season { pub readonly entries: List<LinkedEntry> }
 
 // Puts the entries in order of date, with undated ones first. The sort is stable and ignores times,
 // so a night that runs past midnight stays in the order it was logged.
-pub fn cross_identify(linker: Linker, take entries: List<Entry>) -> Season {
+pub fn cross_identify(linker: Linker, take entries: List<Entry>, reads_shorthand: Bool) -> Season {
   // No entry is lost or repeated, and those of one date stay in the order given.
   claim is_permutation(result.entries.map(linked => linked.entry), entries)
   claim keeps_ties(result.entries.map(linked => linked.entry), entries, (a, b) => is_earlier(a, b))
-  claim every linked in result.entries { linked == link_entry(linker, linked.entry) }
-
-  entries.sort_with((a, b) => is_earlier(a, b))
-  Season { entries: entries.map(entry => link_entry(linker, entry)) }
-}
-
-fn link_entry(linker: Linker, entry: Entry) -> LinkedEntry {
-  // It has all that the linker found in the entry's text, and nothing else.
-  spec chars = characters(entry.text)
-  spec found = linker.link(chars)
-  claim result.entry == entry and result.objects == found.objects
-  claim result.unknown.size == found.unknown.size
-  claim every i, span in found.unknown {
-    span.end <= chars.size and result.unknown[i] == text_of(chars[span.start..span.end])
+  claim every linked in result.entries {
+    linked == link_entry(linker, linked.entry, reads_shorthand)
   }
 
+  entries.sort_with((a, b) => is_earlier(a, b))
+  Season { entries: entries.map(entry => link_entry(linker, entry, reads_shorthand)) }
+}
+
+fn link_entry(linker: Linker, entry: Entry, reads_shorthand: Bool) -> LinkedEntry {
+  spec chars = characters(entry.text)
+  spec found = linker.link(chars)
+  claim result.entry == entry and (reads_shorthand or result.lists.is_empty())
+
+  // With no list, it has all that the linker found in the entry's text, and nothing else.
+  claim if result.lists.is_empty() {
+    result.objects == found.objects
+      and result.unknown.size == found.unknown.size
+      and every i, span in found.unknown {
+        span.end <= chars.size and result.unknown[i] == text_of(chars[span.start..span.end])
+      }
+  }
+
+  // Shorthand adds no link to check, and takes none away.
   claim result.doubts.map(doubt => (doubt.object, doubt.passed_over))
     == found.doubts.map(doubt => (doubt.mention.object, doubt.passed_over))
 
   text = characters(entry.text)
   links = linker.link(text)
-  unknown = links.unknown.map(span => text_of(text[span.start..span.end]))
+  lists = if reads_shorthand { lists_in(text, links, linker.catalog) } else { [] }
   doubts = links.doubts.map(doubt => DoubtfulLink {
     spelling: text_of(text[doubt.mention.span.start..doubt.mention.span.end]),
     object: doubt.mention.object,
     passed_over: doubt.passed_over,
   })
 
-  LinkedEntry { entry, objects: links.objects, unknown, doubts }
+  LinkedEntry {
+    entry,
+    objects: all_objects(links, lists),
+    unknown: all_unknown(text, links, lists),
+    doubts,
+    lists: lists.map(list => ShorthandList {
+      spelling: text_of(text[list.span.start..list.span.end]),
+      members: list.members,
+    }),
+  }
 }
 
 spec fn is_ascending(positions: [Size]) -> Bool {

@@ -1,7 +1,8 @@
 // Reads the lists that go on from an entry's links, as in "M81/82" and "NGC 7331, 7335 and 7337".
 import ./catalog { Catalog, ObjectId }
-import ./designation { Span, can_end_at, is_hyphen, is_in_word, is_space, key_of }
+import ./designation { Span, can_end_at, is_hyphen, is_in_word, is_space, key_of, text_of }
 import ./links { Links }
+import ./tokens { id_after }
 
 // A number stays as digits, since it can have leading zeros, or be too long for an Int.
 type Digits = List<Char>
@@ -15,6 +16,49 @@ pub data Shorthand { span: Span, members: List<Member> }
 pub fn lists_in(text: [Char], links: Links, catalog: Catalog) -> List<Shorthand> {
   holders = holders_in(text, links)
   links.mentions.filter_map(mention => list_from(mention.span, text, holders, catalog))
+}
+
+// The objects of the links and the lists, in order of first mention.
+pub fn all_objects(links: Links, lists: [Shorthand]) -> List<ObjectId> {
+  if lists.is_empty() { return links.objects }
+  var found = links.mentions.map(mention => (mention.span.start, mention.object))
+  for list in lists {
+    for member in list.members {
+      if member.object is some(object) { found.push((member.at, object)) }
+    }
+  }
+
+  found.sort_by(each => each.0)
+  Set.of(found.map(each => each.1)).keys()
+}
+
+// The unknown tokens that no list has read, and the members that the catalog lacks, from left to
+// right.
+pub fn all_unknown(text: [Char], links: Links, lists: [Shorthand]) -> List<Text> {
+  if lists.is_empty() {
+    return links.unknown.map(span => text_of(text[span.start..span.end]))
+  }
+
+  var found = links.unknown
+    .filter(span => not is_read_by(lists, span, text))
+    .map(span => (span.start, text_of(text[span.start..span.end])))
+  for list in lists {
+    for member in list.members {
+      if member.object is none { found.push((member.at, text_of(member.spelling))) }
+    }
+  }
+
+  found.sort_by(each => each.0)
+  found.map(each => each.1)
+}
+
+// Whether an unknown token lies within a list. It only took in an id for being unknown, so that
+// part doesn't count. The lists have to be in order.
+fn is_read_by(lists: [Shorthand], unknown: Span, text: [Char]) -> Bool {
+  list =
+    lists.get(lists.partition_point(each => each.span.start <= unknown.start) - 1) else return false
+  if list.span.end <= unknown.start { return false }
+  list.span.covers(unknown) or (id_after(text, list.span) is some(id) and id.end == unknown.end)
 }
 
 // Where the links and unknown tokens that have a character start.
