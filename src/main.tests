@@ -450,6 +450,51 @@ test "a token inside the number after a list is still unknown" with scenarios {
   })
 }
 
+test "a short number after a slash is completed" with scenarios {
+  log = """
+    NGC 4038/9
+    NGC 6992/5/60
+    M108/97
+    M81/2
+    M82/81
+    """
+  expected = """
+    Entries (5)
+      undated     log:1  Antennae
+      undated     log:2  NGC 6992 | NGC 6960
+      undated     log:3  M108 | M97
+      undated     log:4  M81
+      undated     log:5  (no object)
+
+    Objects observed (6 of 7)
+      Antennae (1 entry)
+        undated     log:1  NGC 4038/9
+      NGC 6960 (1 entry)
+        undated     log:2  NGC 6992/5/60
+      NGC 6992 (1 entry)
+        undated     log:2  NGC 6992/5/60
+      M108 (1 entry)
+        undated     log:3  M108/97
+      M97 (1 entry)
+        undated     log:3  M108/97
+      M81 (1 entry)
+        undated     log:4  M81/2
+
+    Unknown designations (2)
+      NGC 6995  log:2
+      M82  log:4, log:5
+
+    Shorthand (4)
+      log:1  "NGC 4038/9" was read as Antennae | Antennae
+      log:2  "NGC 6992/5/60" was read as NGC 6992 | NGC 6995 (unknown) | NGC 6960
+      log:3  "M108/97" was read as M108 | M97
+      log:4  "M81/2" was read as M81 | M82 (unknown)
+
+    """
+  names = "Antennae | NGC 4038 | NGC 4039\nNGC 9\nNGC 6960\nNGC 6992\nM108\nM97\nM81"
+  expect_report(names, log, expected)
+}
+
 // The tests below compare the whole report with the plain version's.
 const objects: plain.Names = [
   ["M3", "NGC 5272"],

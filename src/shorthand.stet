@@ -90,7 +90,12 @@ fn list_from(link: Span, text: [Char], holders: [Holder], catalog: Catalog) -> S
     item = item_at(text, start) else break
     if not holders[start..item.end].all(holder => holder.is_only_from(link.start)) { break }
     if joiner is :other and is_quantity(text, item, previous) { break }
-    previous = item.digits
+    previous = if joiner is :slash {
+      lone_after_slash(item.digits, previous, stem, catalog)
+    } else {
+      item.digits
+    }
+
     members.push(member_of(stem, previous, start, catalog))
     end = item.end
   }
@@ -102,6 +107,20 @@ fn list_from(link: Span, text: [Char], holders: [Holder], catalog: Catalog) -> S
 fn member_of(stem: [Char], number: [Char], at: Size, catalog: Catalog) -> Member {
   spelling = stem + number
   Member { at, spelling, object: catalog.object_named(spelling) }
+}
+
+// A short number replaces the last digits of the one before it, as in "NGC 4038/9".
+fn completed(number: [Char], previous: [Char]) -> Digits {
+  if number.size >= previous.size { return copy number }
+  previous[..previous.size - number.size] + number
+}
+
+// It's taken as written if the catalog has only that reading, as in "M108/97".
+fn lone_after_slash(number: [Char], previous: [Char], stem: [Char], catalog: Catalog) -> Digits {
+  full = completed(number, previous)
+  is_only_as_written =
+    catalog.object_named(stem + full) is none and catalog.object_named(stem + number) is not none
+  if is_only_as_written { copy number } else { full }
 }
 
 type Joiner = slash | other

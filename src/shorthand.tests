@@ -74,3 +74,14 @@ test "so does a unit's sign, if it touches the number" {
   expect read("M13, 20 {sign}") == ["M13 | M20"]
   expect read("M13/20{sign}") == ["M13 | M20"]
 }
+
+test "a short number after a slash replaces the last digits of the one before, as that was read" {
+  expect read("NGC 7331/5/40") == ["NGC 7331 | NGC 7335 | NGC 7340"]
+  expect read("NGC 7331/5, 7337") == ["NGC 7331 | NGC 7335 | NGC 7337"]
+  expect read("M108/95/6", "M108\nM95") == ["M108 | M95 | M96"]
+}
+
+test "it's taken as written if the catalog has only that reading" {
+  expect read("M108/97", "M108\nM97") == ["M108 | M97"]
+  expect read("M108/97", each("M108", "M108\nM197", "M108\nM97\nM197")) == ["M108 | M197"]
+}
