@@ -495,6 +495,163 @@ test "a short number after a slash is completed" with scenarios {
   expect_report(names, log, expected)
 }
 
+test "a range links each of its numbers, and its token isn't unknown" with scenarios {
+  log = """
+    M36-38, 42+43
+    M65–66 and m 37
+    M36-8
+    M4-5
+    M95-96-105, M66-65, M36-46
+    M42+43
+    """
+  expected = """
+    Entries (6)
+      undated     log:1  M36 | M38 | M42 | M43
+      undated     log:2  M65 | M66
+      undated     log:3  M36 | M38
+      undated     log:4  M45
+      undated     log:5  M95 | M66 | M36
+      undated     log:6  M42 | M43
+
+    Objects observed (8 of 10)
+      M36 (3 entries)
+        undated     log:1  M36-38, 42+43
+        undated     log:3  M36-8
+        undated     log:5  M95-96-105, M66-65, M36-46
+      M38 (2 entries)
+        undated     log:1  M36-38, 42+43
+        undated     log:3  M36-8
+      M42 (2 entries)
+        undated     log:1  M36-38, 42+43
+        undated     log:6  M42+43
+      M43 (2 entries)
+        undated     log:1  M36-38, 42+43
+        undated     log:6  M42+43
+      M45 (1 entry)
+        undated     log:4  M4-5
+      M65 (1 entry)
+        undated     log:2  M65–66 and m 37
+      M66 (2 entries)
+        undated     log:2  M65–66 and m 37
+        undated     log:5  M95-96-105, M66-65, M36-46
+      M95 (1 entry)
+        undated     log:5  M95-96-105, M66-65, M36-46
+
+    Unknown designations (4)
+      M37  log:1, log:2, log:3
+      M95-96-105  log:5
+      M66-65  log:5
+      M36-46  log:5
+
+    Links to check (1)
+      log:4  "M4-5" was read as M45, not M4
+
+    Shorthand (4)
+      log:1  "M36-38, 42+43" was read as M36 | M37 (unknown) | M38 | M42 | M43
+      log:2  "M65–66" was read as M65 | M66
+      log:3  "M36-8" was read as M36 | M37 (unknown) | M38
+      log:6  "M42+43" was read as M42 | M43
+
+    """
+  expect_report("M36\nM38\nM42\nM43\nM45\nM4\nM5\nM65\nM66\nM95", log, expected)
+}
+
+test "a list ends before a time, a count, a measure or another link" with scenarios {
+  log = """
+    M13, 20x
+    M57, 21:40
+    M13, 20.5
+    M13, 20-40
+    M31 and 47 Tuc
+    M27 and 2 meteors
+    M31, 2130
+    M13, 20" dob
+    M13, 20-25 Minutes
+    M13; 20
+    """
+  expected = """
+    Entries (10)
+      undated     log:1  M13
+      undated     log:2  M57
+      undated     log:3  M13
+      undated     log:4  M13
+      undated     log:5  M31 | 47 Tuc
+      undated     log:6  M27
+      undated     log:7  M31
+      undated     log:8  M13
+      undated     log:9  M13
+      undated     log:10  M13
+
+    Objects observed (5 of 10)
+      M13 (6 entries)
+        undated     log:1  M13, 20x
+        undated     log:3  M13, 20.5
+        undated     log:4  M13, 20-40
+        undated     log:8  M13, 20" dob
+        undated     log:9  M13, 20-25 Minutes
+        undated     log:10  M13; 20
+      M27 (1 entry)
+        undated     log:6  M27 and 2 meteors
+      M31 (2 entries)
+        undated     log:5  M31 and 47 Tuc
+        undated     log:7  M31, 2130
+      M57 (1 entry)
+        undated     log:2  M57, 21:40
+      47 Tuc (1 entry)
+        undated     log:5  M31 and 47 Tuc
+
+    Unknown designations (0)
+
+    """
+  expect_report("M13\nM20\nM21\nM25\nM27\nM2\nM31\nM47\nM57\n47 Tuc", log, expected)
+}
+
+test "a list keeps the numbers that come before its end" with scenarios {
+  log = """
+    M6 and 7, 20 min
+    M8, 20 and 21 simply superb
+    M81/82 mag 7 and 8
+    M13, 20-21, 120x
+    """
+  expected = """
+    Entries (4)
+      undated     log:1  M6 | M7
+      undated     log:2  M8 | M20 | M21
+      undated     log:3  M81 | M82
+      undated     log:4  M13 | M20 | M21
+
+    Objects observed (8 of 8)
+      M6 (1 entry)
+        undated     log:1  M6 and 7, 20 min
+      M7 (1 entry)
+        undated     log:1  M6 and 7, 20 min
+      M8 (1 entry)
+        undated     log:2  M8, 20 and 21 simply superb
+      M13 (1 entry)
+        undated     log:4  M13, 20-21, 120x
+      M20 (2 entries)
+        undated     log:2  M8, 20 and 21 simply superb
+        undated     log:4  M13, 20-21, 120x
+      M21 (2 entries)
+        undated     log:2  M8, 20 and 21 simply superb
+        undated     log:4  M13, 20-21, 120x
+      M81 (1 entry)
+        undated     log:3  M81/82 mag 7 and 8
+      M82 (1 entry)
+        undated     log:3  M81/82 mag 7 and 8
+
+    Unknown designations (0)
+
+    Shorthand (4)
+      log:1  "M6 and 7" was read as M6 | M7
+      log:2  "M8, 20 and 21" was read as M8 | M20 | M21
+      log:3  "M81/82" was read as M81 | M82
+      log:4  "M13, 20-21" was read as M13 | M20 | M21
+
+    """
+  expect_report("M6\nM7\nM8\nM13\nM20\nM21\nM81\nM82", log, expected)
+}
+
 // The tests below compare the whole report with the plain version's.
 const objects: plain.Names = [
   ["M3", "NGC 5272"],
@@ -514,7 +671,7 @@ table Phrase  | text: Str {
   split       | "NGC 52 72"
   contraction | "I'm 3 hours in"
   overlapping | "Leo A 1367"
-  partly      | "M31-33"
+  partly      | "M31-45"
   unknown     | "NGC 2244"
   respelled   | "ngc-2244"
   source      | "Gaia DR3 12345"

@@ -1,4 +1,4 @@
-// Reads the lists that go on from an entry's links, as in "M81/82" and "NGC 7331, 7335 and 7337".
+// Reads the lists that go on from an entry's links, as in "M81/82", "M95, 96 and 105" and "M36-38".
 import ./catalog { Catalog, ObjectId }
 import ./designation { Span, can_end_at, is_hyphen, is_in_word, is_space, key_of, text_of }
 import ./links { Links }
@@ -80,24 +80,27 @@ fn holders_in(text: [Char], links: Links) -> List<Holder> {
 }
 
 fn list_from(link: Span, text: [Char], holders: [Holder], catalog: Catalog) -> Shorthand? {
-  var first = link.end
-  while first > link.start and text[first - 1].is_digit() { first -= 1 }
-  if first == link.end { return none }
-  stem = text[link.start..first]
-  var previous: Digits = copy text[first..link.end], end = link.end
-  var members = [member_of(stem, previous, first, catalog)].list()
-  while joiner_at(text, end) is some((joiner, start)) {
-    item = item_at(text, start) else break
-    if not holders[start..item.end].all(holder => holder.is_only_from(link.start)) { break }
+  var start = link.end
+  while start > link.start and text[start - 1].is_digit() { start -= 1 }
+  if start == link.end { return none }
+  stem = text[link.start..start]
+  var members = List<Member>(), previous: Digits = [], joiner = Joiner.nothing, end = link.end
+  while item_at(text, start) is some(item) {
+    if not holders[max(start, end)..item.end].all(each => each.is_only_from(link.start)) { break }
     if joiner is :other and is_quantity(text, item, previous) { break }
-    previous = if joiner is :slash {
-      lone_after_slash(item.digits, previous, stem, catalog)
-    } else {
-      item.digits
+    first = match joiner {
+      :nothing | :other => item.first
+      :slash if item.last is none => lone_after_slash(item.first, previous, stem, catalog)
+      :slash => completed(item.first, previous)
     }
 
-    members.push(member_of(stem, previous, start, catalog))
+    for number in numbers_in(first, item.last) else break {
+      members.push(member_of(stem, number, start, catalog))
+      previous = number
+    }
+
     end = item.end
+    (joiner, start) = joiner_at(text, end) else break
   }
 
   if members.size < 2 { return none }
@@ -123,7 +126,38 @@ fn lone_after_slash(number: [Char], previous: [Char], stem: [Char], catalog: Cat
   if is_only_as_written { copy number } else { full }
 }
 
-type Joiner = slash | other
+const longest_range = 9  // how much higher its last number can be than its first
+
+// What a number or a range stands for. Returns none if the two numbers aren't a range.
+fn numbers_in(first: Digits, written_last: Digits?) -> List<Digits>? {
+  var numbers: List<Digits> = [first]
+  last = completed(written_last else return numbers, first)
+  for _ in 0..longest_range {
+    next = successor(numbers[numbers.size - 1])
+    if without_zeros(next) == without_zeros(last) { return numbers + [last] }
+    numbers.push(next)
+  }
+
+  none
+}
+
+fn successor(take number: Digits) -> Digits {
+  for edit digit in reverse number {
+    if digit != '9' {
+      digit = Char(u8(Int(digit) + 1))
+      return number
+    }
+
+    digit = '0'
+  }
+
+  ['1'] + number
+}
+
+fn without_zeros(number: [Char]) -> [Char] { number[run_end(number, 0, c => c == '0')..] }
+
+// Nothing comes before a list's first number.
+type Joiner = nothing | slash | other
 
 // The joiner that's here, and where the spaces after it end.
 fn joiner_at(text: [Char], start: Size) -> (Joiner, Size)? {
@@ -141,16 +175,19 @@ fn after_and(text: [Char], start: Size) -> Size? {
   if text[at..] is ['a', 'n', 'd', ..] { after_spaces(text, at + 3) } else { none }
 }
 
-// A number as it's written.
-data Item { digits: Digits, end: Size }
+// A number as it's written, and any second one that's joined to it by a hyphen.
+data Item { first: Digits, last: Digits?, end: Size }
 
-// Returns none if there's no number here, or only the start of something such as 20x or 21:40.
+// Returns none if there's no number here, or only the start of something such as 20x or 95-96-105.
 fn item_at(text: [Char], start: Size) -> Item? {
-  end = run_end(text, start, c => c.is_digit())
-  if end == start or not can_end_at(text, end) { return none }
-  if text[end..] is ['.' | ':', '0'..='9', ..] { return none }
+  middle = after_digits(text, start)
+  if middle == start { return none }
+  has_last = text[middle..] is [between, '0'..='9', ..] and is_hyphen(between)
+  end = if has_last { after_digits(text, middle + 1) } else { middle }
+  if not can_end_at(text, end) or text[end..] is ['.' | ':', '0'..='9', ..] { return none }
   if text[run_end(text, end, c => is_hyphen(c))..] is ['0'..='9', ..] { return none }
-  Item { digits: copy text[start..end], end }
+  last: Digits? = if has_last { copy text[middle + 1..end] } else { none }
+  Item { first: copy text[start..middle], last, end }
 }
 
 const units: [Str] = [
@@ -160,7 +197,7 @@ const units: [Str] = [
 
 // Whether it's likelier to be a count or a measure, as in "M27 and 2 meteors" and "M13, 20 min".
 fn is_quantity(text: [Char], item: Item, previous: [Char]) -> Bool {
-  if not (previous.size <= item.digits.size <= previous.size + 1) { return true }
+  if not (previous.size <= item.first.size <= previous.size + 1) { return true }
   if text[item.end..] is ['"' | '\'' | '’' | '°' | '%', ..] { return true }
   start = after_spaces(text, item.end)
   word = key_of(text[start..run_end(text, start, c => is_in_word(c))])
@@ -168,6 +205,8 @@ fn is_quantity(text: [Char], item: Item, previous: [Char]) -> Bool {
 }
 
 fn after_spaces(text: [Char], start: Size) -> Size { run_end(text, start, c => is_space(c)) }
+
+fn after_digits(text: [Char], start: Size) -> Size { run_end(text, start, c => c.is_digit()) }
 
 // Returns the end of the run of characters that starts at `start` and passes the test.
 fn run_end(text: [Char], start: Size, belongs: fn(Char) -> Bool) -> Size {

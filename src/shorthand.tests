@@ -85,3 +85,43 @@ test "it's taken as written if the catalog has only that reading" {
   expect read("M108/97", "M108\nM97") == ["M108 | M97"]
   expect read("M108/97", each("M108", "M108\nM197", "M108\nM97\nM197")) == ["M108 | M197"]
 }
+
+test "a range stands for each number from its first to its last" {
+  expect read(each("M6-8", "M6–8")) == ["M6 | M7 | M8"]
+  expect read("M95, 99-101 and 102") == ["M95 | M99 | M100 | M101 | M102"]
+  expect read("Sh2-155-157") == ["Sh2-155 | Sh2-156 | Sh2-157"]
+}
+
+test "a range's last number is one to nine higher" (first: u16) {
+  for last in max(Int(first) - 2, 0)..Int(first) + 12 {
+    if "{last}".size < "{first}".size { continue }
+    members = List.filled_by(max(last - Int(first) + 1, 0), step => "Q{Int(first) + step}")
+    expected: List<Text> = if 2 <= members.size <= 10 { [members.join(" | ")] } else { [] }
+    expect read("Q{first}-{last}", "Q{first}") == expected
+  }
+}
+
+test "a range's numbers touch one hyphen" {
+  expect read(each("M6 - 8", "M6 -8", "M6- 8", "M6--8", "M6—8", "M6-7-8")) == []
+}
+
+test "a range is dropped whole if its last number is something else" {
+  expect read(each("M13, 20-21x", "M13, 20-21:30", "M13, 20-21 min", "M13, 20-21°")) == []
+  expect read(each("M31, 46-47 Tuc", "M46-47 Tuc"), sky + "\nM46") == []
+}
+
+test "a range that begins the list has no joiner, so a unit doesn't end it" {
+  expect read("M6-7 stars") == ["M6 | M7"]
+}
+
+test "a short number in a range is completed, whatever the catalog has" {
+  expect read("M108-10") == ["M108 | M109 | M110"]
+  expect read("M108/95-6") == ["M108 | M195 | M196"]
+  expect read("M95-4") == []
+}
+
+test "a number can have leading zeros, or be longer than any Int" {
+  expect read("NGC 0098-0100/2", "NGC 0098") == ["NGC 0098 | NGC 0099 | NGC 0100 | NGC 0102"]
+  (nines, zeros) = ("9".repeat(40), "0".repeat(40))
+  expect read("Q{nines}-1{zeros}", "Q{nines}") == ["Q{nines} | Q1{zeros}"]
+}
