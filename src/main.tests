@@ -672,6 +672,9 @@ table Phrase  | text: Str {
   contraction | "I'm 3 hours in"
   overlapping | "Leo A 1367"
   partly      | "M31-45"
+  range       | "M31-33"
+  short       | "NGC 224/2"
+  number      | "22"
   unknown     | "NGC 2244"
   respelled   | "ngc-2244"
   source      | "Gaia DR3 12345"
@@ -694,7 +697,7 @@ data Line { day: Day, phrases: Phrases }
 type ShortLog = List<Line> where it.size <= 8
 
 fn expect_plain_report(files: [List<Line>]) {
-  var entries = List<plain.Entry>(), command = "catalog"
+  var entries = List<plain.Entry>(), operands = "catalog"
   write_file("catalog", plain.catalog_text(objects))
   for number, lines in files {
     var content = "", date = ""
@@ -707,10 +710,12 @@ fn expect_plain_report(files: [List<Line>]) {
     }
 
     write_file("log{number}", content)
-    command.add(" log{number}")
+    operands.add(" log{number}")
   }
 
-  expect run_command(command) == CommandResult { stdout: plain.report(objects, entries) }
+  expect run_command(operands) == CommandResult { stdout: plain.report(objects, entries, true) }
+  expect run_command("--no-shorthand {operands}")
+    == CommandResult { stdout: plain.report(objects, entries, false) }
 }
 
 test "the report is the plain version's" (first: ShortLog, second: ShortLog) with scenarios {

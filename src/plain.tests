@@ -218,25 +218,154 @@ pub fn Rules.link(self, text: [Char]) -> Outcome {
   outcome
 }
 
+const units =
+  "x mm inch s sec seconds min mins minutes h hours mag deg degrees stars subs frames ut"
+
+fn is_hyphen(c: Char) -> Bool { c is '-' | '–' }
+
+fn without_spaces(text: [Char]) -> Text { written(text.filter(c => c is not ' ' | '\u{a0}')) }
+
+fn filled_out(number: Str, before: Str) -> Text {
+  "{before.first_bytes(max(before.size - number.size, 0))}{number}"
+}
+
+fn value(number: Str) -> Int { number.to_int() else panic("the tests' numbers are small") }
+
+// The end of the digits and hyphens that start here, up to the last digit.
+fn digits_end(text: [Char], start: Size) -> Size {
+  var end = start
+  for at in start..text.size {
+    if text[at].is_digit() { end = at + 1 } else if not is_hyphen(text[at]) { break }
+  }
+
+  end
+}
+
+// The numbers that `item` stands for after this joiner, or none if the list ends before it.
+fn Rules.numbers(
+  self,
+  text: [Char],
+  item: Span,
+  joiner: Str,
+  stem: Str,
+  before: Str,
+) -> List<Text> {
+  parts = text[item.start..item.end].split_where(c => is_hyphen(c)).map(part => written(part))
+  rest = text[item.end..]
+  if parts.size > 2 or is_in_word(rest, 0) or rest is ['.' | ':', '0'..='9', ..] { return [] }
+  if joiner != "" and joiner != "/" {
+    if parts[0].size != before.size and parts[0].size != before.size + 1 { return [] }
+    if rest is ['"' | '\'' | '°' | '%', ..] { return [] }
+    for end in 1..=rest.size {
+      word = written(rest[..end]).replace("\u{a0}", " ").trim_start().lower_ascii()
+      if not is_in_word(rest, end) and units.words().any(unit => unit == word) { return [] }
+    }
+  }
+
+  first = if joiner == "/" { filled_out(parts[0], before) } else { parts[0] }
+  if parts.size == 1 {
+    known = [first, parts[0]].filter(number => @owners.has(key("{stem}{number}".char_list())))
+    return [known.first() else first]
+  }
+
+  last = filled_out(parts[1], first)
+  count = value(last) - value(first)
+  if count < 1 or count > 9 { return [] }
+  List.filled_by(count, step => "{(value(first) + step).zero_pad(first.size)}") + [last]
+}
+
+// The list that starts at a link: its span, and the position and spelling of each member.
+fn Rules.list(self, text: [Char], link: Span, outcome: Outcome) -> (Span, List<(Size, Text)>) {
+  others = (outcome.mentions.map(((span, _)) => span) + outcome.unknown).filter(
+    span => span.start != link.start
+  )
+  var end = link.end
+  while end > link.start and text[end - 1].is_digit() { end -= 1 }
+  var members = List<(Size, Text)>(), before = ""
+  stem = written(text[link.start..end])
+  while end < link.end or not members.is_empty() {
+    start = end + (text[end..].find_where(c => c.is_digit()) else break)
+    joiner = without_spaces(text[end..start])
+    is_joiner = joiner is "/" | "+" | "&" | "," | "and" | ",and"
+      and joiner.contains("and") == written(text[end..start]).contains("and")
+    if not members.is_empty() and not is_joiner { break }
+    item = Span { start, end: digits_end(text, start) }
+    if item.end > link.end
+        and others.any(span => span.start < item.end and max(start, link.end) < span.end) {
+      break
+    }
+
+    numbers = @numbers(text, item, joiner, stem, before)
+    before = numbers.last() else break
+    for number in numbers { members.push((start, "{stem}{number}")) }
+    end = item.end
+  }
+
+  (Span { start: link.start, end }, members)
+}
+
+pub data Reading {
+  objects: List<Int> = [],
+  unknown: List<Text> = [],
+  lists: List<(Span, List<(Text, Int?)>)> = [],  // each member's spelling, and any object
+}
+
+pub fn Rules.read(self, text: [Char], reads_shorthand: Bool = true) -> Reading {
+  outcome = @link(text)
+  lists = outcome.mentions
+    .map(((link, _)) => @list(text, link, outcome))
+    .filter(((_, members)) => reads_shorthand and members.size > 1)
+  read_tokens = @tokens(text).filter(token => {
+    lists.any(((span, _)) => span.start <= token.start and token.end <= span.end)
+  })
+
+  var reading = Reading {}
+  for at in 0..text.size {
+    for (span, object) in outcome.mentions {
+      if span.start == at { _ = reading.objects.push_unique(object) }
+    }
+
+    for span in outcome.unknown {
+      if span.start != at or read_tokens.any(token => token.start == at) { continue }
+      reading.unknown.push(written(text[span.start..span.end]))
+    }
+
+    for (start, spelling) in lists.flat_map(((_, members)) => members) {
+      if start != at { continue }
+      match @owners.get(key(spelling.char_list())) {
+        some(object) => _ = reading.objects.push_unique(object)
+        none => reading.unknown.push(spelling)
+      }
+    }
+  }
+
+  for (span, members) in lists {
+    named = members.map(((_, spelling)) => (spelling, copy @owners.get(key(spelling.char_list()))))
+    reading.lists.push((span, named))
+  }
+
+  reading
+}
+
 pub data Entry { date: Text, place: Text, text: Text }  // An undated entry's date is empty.
 
 // The whole report. The entries are in the order that they were given.
-pub fn report(objects: Names, given: [Entry]) -> Text {
+pub fn report(objects: Names, given: [Entry], reads_shorthand: Bool) -> Text {
   rules = Rules(objects)
   dates = Set.of(given.map(entry => entry.date)).keys().sorted()
   entries = dates.flat_map(date => given.filter(entry => entry.date == date))
   var listed = List<Text>(), doubts = List<Text>(), histories = objects.map(_ => List<Text>())
-  var unknown = List<(Text, List<Text>)>()
+  var unknown = List<(Text, List<Text>)>(), lists = List<Text>()
   for entry in entries {
     text = entry.text.char_list()
-    outcome = rules.link(text)
+    found = rules.read(text, reads_shorthand)
     label = "{if entry.date.is_empty() { "undated   " } else { entry.date[..] }}  {entry.place}"
-    names = outcome.objects.map(object => objects[object][0]).join(" | ")
+    names = found.objects.map(object => objects[object][0]).join(" | ")
     listed.push("  {label}  {if names.is_empty() { "(no object)" } else { names[..] }}\n")
-    for object in outcome.objects { histories[object].push("    {label}  {entry.text}\n") }
+    for object in found.objects { histories[object].push("    {label}  {entry.text}\n") }
     var seen = Set<Text>()
-    for span in outcome.unknown {
-      token = text[span.start..span.end]
+    for spelling in found.unknown {
+      token = spelling.char_list()
       if seen.has(key(token)) { continue }
       seen.add(key(token))
       match unknown.find_where(((first, _)) => key(first.char_list()) == key(token)) {
@@ -245,10 +374,19 @@ pub fn report(objects: Names, given: [Entry]) -> Text {
       }
     }
 
-    for (span, object, rival) in outcome.doubts {
+    for (span, object, rival) in rules.link(text).doubts {
       var reading = "was read as {objects[object][0]}"
       if rival is some(other) { reading.add(", not {objects[other][0]}") }
       doubts.push("  {entry.place}  \"{written(text[span.start..span.end])}\" {reading}\n")
+    }
+
+    for (span, members) in found.lists {
+      read_as = members.map(((spelling, owner)) => {
+        if owner is some(object) { "{objects[object][0]}" } else { "{spelling} (unknown)" }
+      })
+
+      quoted = written(text[span.start..span.end])
+      lists.push("  {entry.place}  \"{quoted}\" was read as {read_as.join(" | ")}\n")
     }
   }
 
@@ -267,5 +405,6 @@ pub fn report(objects: Names, given: [Entry]) -> Text {
     page.add("\nLinks to check ({doubts.size})\n{doubts.join("")}")
   }
 
+  if not lists.is_empty() { page.add("\nShorthand ({lists.size})\n{lists.join("")}") }
   page
 }

@@ -1,6 +1,8 @@
+import random
 import ./catalog { parse }
 import ./designation { characters, text_of }
 import ./links { Linker }
+import ./plain
 
 const sky = "M6\nM13\nM20\nM31\nM81\nM95\nM108\nNGC 7331\nSh2-155\n47 Tuc\nOrion"
 
@@ -124,4 +126,101 @@ test "a number can have leading zeros, or be longer than any Int" {
   expect read("NGC 0098-0100/2", "NGC 0098") == ["NGC 0098 | NGC 0099 | NGC 0100 | NGC 0102"]
   (nines, zeros) = ("9".repeat(40), "0".repeat(40))
   expect read("Q{nines}-1{zeros}", "Q{nines}") == ["Q{nines} | Q1{zeros}"]
+}
+
+// The tests below compare with the plain version. In this catalog, links often overlap each other,
+// a list's numbers or its joiners.
+const crowded: plain.Names = [
+  ["M8", "NGC 09"],
+  ["M9"],
+  ["M10", "M12"],
+  ["M98"],
+  ["M108"],
+  ["M89"],
+  ["9 a"],
+  ["12 and"],
+  ["Leo A"],
+  ["A 8", "A 98"],
+  ["8/10"],
+]
+
+const starts: [Str] = ["M8", "m 9", "M10", "M108", "NGC 09", "M7", "Leo A 8", "Leo A 9 8", "Q 8"]
+
+const joiners: [Str] = [
+  "/",
+  " / ",
+  "+",
+  "&",
+  ", ",
+  " and ",
+  ", and\u{a0}",
+  "-",
+  "–",
+  "--",
+  " ",
+  ";",
+]
+
+const numbers: [Str] = ["8", "9", "09", "10", "12", "98", "110", "12345", "M9", "3C9"]
+const endings: [Str] = ["x", " a", " Min", " mint", "°", ".", ".5", ":", " and"]
+
+fn expect_plain_reading(linker: Linker, rules: plain.Rules, line: Str) {
+  text = line.char_list()
+  links = linker.link(text)
+  lists = lists_in(text, links, linker.catalog)
+  found = plain.Reading {
+    objects: all_objects(links, lists).map(object => Int(object)),
+    unknown: all_unknown(text, links, lists),
+    lists: lists.map(list => {
+      members = list.members.map(each => (text_of(each.spelling), each.object.map(id => Int(id))))
+      (list.span, members)
+    }),
+  }
+
+  expect (line, found) == (line, rules.read(text))
+}
+
+test "agrees with the plain version on any start, joiner, number and ending" {
+  set_time_limit(120s)
+  linker = Linker(parse(plain.catalog_text(crowded)))
+  rules = plain.Rules(crowded)
+  for start in starts {
+    for joiner in joiners {
+      for number in numbers {
+        for ending in endings {
+          expect_plain_reading(linker, rules, "{start}{joiner}{number}{ending}")
+        }
+      }
+    }
+  }
+}
+
+fn pick(edit rng: random.Rng, pieces: [Str]) -> Text { pieces[rng.below(pieces.size)] }
+
+test "agrees with the plain version on longer lists" (seed: u32) {
+  set_time_limit(120s)
+  linker = Linker(parse(plain.catalog_text(crowded)))
+  rules = plain.Rules(crowded)
+  var rng = random.new(seed)
+  for _ in 0..20 {
+    var line = pick(edit rng, starts)
+    for _ in 0..rng.below(7) {
+      line.add(pick(edit rng, joiners))
+      line.add(pick(edit rng, if rng.below(8) == 0 { starts } else { numbers }))
+      if rng.below(8) == 0 { line.add(pick(edit rng, endings)) }
+    }
+
+    expect_plain_reading(linker, rules, line)
+  }
+}
+
+test "any text can follow a link" (pieces: List<(u8, Text)>) {
+  line = pieces.map(((at, rest)) => "{joiners[Int(at) % joiners.size]}{at}{rest}").join("")
+  text = characters("M6{line}")
+  linker = Linker(parse(sky))
+  links = linker.link(text)
+  lists = lists_in(text, links, linker.catalog)
+  expect links.objects.all(object => all_objects(links, lists).has(object))
+  expect all_unknown(text, links, lists)
+    .all(spelling => { linker.catalog.object_named(characters(spelling)) is none })
 }
