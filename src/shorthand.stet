@@ -14,8 +14,15 @@ pub data Shorthand { span: Span, members: List<Member> }
 
 // Returns the lists of two or more numbers, from left to right.
 pub fn lists_in(text: [Char], links: Links, catalog: Catalog) -> List<Shorthand> {
+  if not links.mentions.any(mention => may_go_on(text, mention.span.end)) { return [] }
   holders = holders_in(text, links)
   links.mentions.filter_map(mention => list_from(mention.span, text, holders, catalog))
+}
+
+// A quick test, which spares most entries the work of looking for lists.
+fn may_go_on(text: [Char], end: Size) -> Bool {
+  if text.get(end) is some(next) and is_hyphen(next) { return true }
+  joiner_at(text, end) is some((_, start)) and text[start..] is ['0'..='9', ..]
 }
 
 // The objects of the links and the lists, in order of first mention.
