@@ -43,6 +43,16 @@ pub fn write(catalog: Catalog, season: Season) fails io.Error {
     tokens,
     token => unknown_line(season, token),
   )
+
+  // Without this step, the claim takes a long search.
+  prove io.printed()
+    == "Entries ({season.entries.size})\n".bytes
+      + season.entries.flat_map(linked => entry_line(catalog, linked).bytes)
+      + "\nObjects observed ({all_histories.size} of {catalog.objects.size})\n".bytes
+      + catalog.ids().flat_map(id => history_lines(catalog, season, all_histories, id).bytes)
+      + "\nUnknown designations ({all_tokens.size})\n".bytes
+      + all_tokens.flat_map(token => unknown_line(season, token).bytes)
+
   write_section(doubts_title(season), season.entries, linked => doubt_lines(catalog, linked))
   write_section(lists_title(season), season.entries, linked => list_lines(catalog, linked))
 }

@@ -3,7 +3,7 @@ import ./catalog { ObjectId }
 import ./designation { Key, characters, key_of, text_of }
 import ./links { Linker, has_no_repeats }
 import ./logs { Entry }
-import ./shorthand { Member, all_objects, all_unknown, lists_in }
+import ./shorthand { Member, all_objects, all_unknown, is_looked_up, lies_within, lists_in }
 
 pub data DoubtfulLink { spelling: Text, object: ObjectId, passed_over: ObjectId? }
 
@@ -32,7 +32,9 @@ pub fn cross_identify(linker: Linker, take entries: List<Entry>, reads_shorthand
   }
 
   entries.sort_with((a, b) => is_earlier(a, b))
-  Season { entries: entries.map(entry => link_entry(linker, entry, reads_shorthand)) }
+  all_linked = entries.map(entry => link_entry(linker, entry, reads_shorthand))
+  prove all_linked.map(linked => linked.entry) == entries
+  Season { entries: all_linked }
 }
 
 fn link_entry(linker: Linker, entry: Entry, reads_shorthand: Bool) -> LinkedEntry {
@@ -46,6 +48,49 @@ fn link_entry(linker: Linker, entry: Entry, reads_shorthand: Bool) -> LinkedEntr
       and result.unknown.size == found.unknown.size
       and every i, span in found.unknown {
         span.end <= chars.size and result.unknown[i] == text_of(chars[span.start..span.end])
+      }
+  }
+
+  // It shows each list that was read, with all of its members.
+  spec all_lists = lists_in(chars, found, linker.catalog)
+  claim if reads_shorthand {
+    result.lists.size == all_lists.size and every i, list in all_lists {
+      result.lists[i].spelling == text_of(chars[list.span.start..list.span.end])
+        and result.lists[i].members == list.members
+    }
+  }
+
+  // Shorthand only adds objects, and only those that it shows.
+  claim every object in found.objects { result.objects.has(object) }
+  claim every object in result.objects {
+    found.objects.has(object) or any list in result.lists {
+      any member in list.members { member.object == object }
+    }
+  }
+
+  // Each member is linked if the catalog has it, and is unknown otherwise.
+  claim every list in result.lists {
+    every member in list.members {
+      is_looked_up(member, linker.catalog) and match member.object {
+        some(object) => result.objects.has(object)
+        none => result.unknown.has(text_of(member.spelling))
+      }
+    }
+  }
+
+  // A token stays unknown unless it lies within a list.
+  claim every span in found.unknown {
+    result.unknown.has(text_of(chars[span.start..span.end]))
+      or (reads_shorthand and any list in all_lists { lies_within(span, list.span, chars) })
+  }
+
+  // Nothing else is unknown. Linker.link claims that none of its tokens is in the catalog.
+  claim every spelling in result.unknown {
+    (any span in found.unknown { spelling == text_of(chars[span.start..span.end]) })
+      or any list in result.lists {
+        any member in list.members {
+          member.object is none and spelling == text_of(member.spelling)
+        }
       }
   }
 

@@ -1,7 +1,7 @@
 // Reads the lists that go on from an entry's links, as in "M81/82", "M95, 96 and 105" and "M36-38".
 import ./catalog { Catalog, ObjectId }
 import ./designation { Span, can_end_at, is_hyphen, is_in_word, is_space, key_of, text_of }
-import ./links { Links }
+import ./links { Links, has_no_repeats }
 import ./tokens { id_after }
 
 // A number stays as digits, since it can have leading zeros, or be too long for an Int.
@@ -12,10 +12,43 @@ pub data Member { at: Size, spelling: List<Char>, object: ObjectId? }
 
 pub data Shorthand { span: Span, members: List<Member> }
 
+// It's linked just if the catalog has it, and then to the object that it names.
+pub spec fn is_looked_up(member: Member, catalog: Catalog) -> Bool {
+  member.object == catalog.object_named(member.spelling)
+}
+
+spec fn is_free(member: Member, link: Span, holders: [Holder]) -> Bool {
+  member.at < link.end
+    or (holders.get(member.at) is some(holder) and holder.is_only_from(link.start))
+}
+
+spec fn goes_on_from(list: Shorthand, link: Span, text: [Char]) -> Bool {
+  list.span.start == link.start
+    and list.members.size >= 2
+    and list.span.end <= text.size
+    and (list.span.end == text.size or not is_in_word(text[list.span.end]))
+}
+
 // Returns the lists of two or more numbers, from left to right.
 pub fn lists_in(text: [Char], links: Links, catalog: Catalog) -> List<Shorthand> {
+  claim every list in result {
+    every member in list.members { is_looked_up(member, catalog) }
+  }
+
+  // A list starts at a link and doesn't end inside a word. After that link, none of its numbers
+  // starts inside a link or an unknown token that starts elsewhere.
+  claim every list in result {
+    any mention in links.mentions {
+      goes_on_from(list, mention.span, text) and every member in list.members {
+        member.at < mention.span.end or every span in spans_of(links) {
+          span.start == mention.span.start or not (span.start <= member.at < span.end)
+        }
+      }
+    }
+  }
+
   if not links.mentions.any(mention => may_go_on(text, mention.span.end)) { return [] }
-  holders = holders_in(text, links)
+  holders = holders_in(text, spans_of(links))
   links.mentions.filter_map(mention => list_from(mention.span, text, holders, catalog))
 }
 
@@ -25,23 +58,76 @@ fn may_go_on(text: [Char], end: Size) -> Bool {
   joiner_at(text, end) is some((_, start)) and text[start..] is ['0'..='9', ..]
 }
 
+fn members_of(lists: [Shorthand]) -> List<Member> {
+  claim every list in lists {
+    every member in list.members { result.has(member) }
+  }
+
+  claim every member in result {
+    any list in lists { list.members.has(member) }
+  }
+
+  lists.flat_map(list => list.members)
+}
+
 // The objects of the links and the lists, in order of first mention.
 pub fn all_objects(links: Links, lists: [Shorthand]) -> List<ObjectId> {
-  if lists.is_empty() { return links.objects }
-  var found = links.mentions.map(mention => (mention.span.start, mention.object))
-  for list in lists {
-    for member in list.members {
-      if member.object is some(object) { found.push((member.at, object)) }
+  claim if lists.is_empty() { result == links.objects }
+  claim if has_no_repeats(links.objects) { has_no_repeats(result) }
+  claim every mention in links.mentions {
+    if links.objects.has(mention.object) { result.has(mention.object) }
+  }
+
+  claim every list in lists {
+    every member in list.members {
+      if member.object is some(object) { result.has(object) }
     }
   }
 
+  claim every object in result {
+    links.objects.has(object)
+      or (any mention in links.mentions { mention.object == object })
+      or any list in lists {
+        any member in list.members { member.object == object }
+      }
+  }
+
+  if lists.is_empty() { return links.objects }
+  var found = links.mentions.map(mention => (mention.span.start, mention.object))
+  found.append(members_of(lists).filter_map(member => (member.at, try member.object)))
   found.sort_by(each => each.0)
+  prove every each in found {
+    (any mention in links.mentions { mention.object == each.1 })
+      or any member in members_of(lists) { member.object == each.1 }
+  }
+
   Set.of(found.map(each => each.1)).keys()
 }
 
 // The unknown tokens that no list has read, and the members that the catalog lacks, from left to
 // right.
 pub fn all_unknown(text: [Char], links: Links, lists: [Shorthand]) -> List<Text> {
+  proved require every span in links.unknown { span.end <= text.size }
+  claim every span in links.unknown {
+    result.has(text_of(text[span.start..span.end]))
+      or any list in lists { lies_within(span, list.span, text) }
+  }
+
+  claim every list in lists {
+    every member in list.members {
+      if member.object is none { result.has(text_of(member.spelling)) }
+    }
+  }
+
+  claim every spelling in result {
+    (any span in links.unknown { spelling == text_of(text[span.start..span.end]) })
+      or any list in lists {
+        any member in list.members {
+          member.object is none and spelling == text_of(member.spelling)
+        }
+      }
+  }
+
   if lists.is_empty() {
     return links.unknown.map(span => text_of(text[span.start..span.end]))
   }
@@ -49,19 +135,25 @@ pub fn all_unknown(text: [Char], links: Links, lists: [Shorthand]) -> List<Text>
   var found = links.unknown
     .filter(span => not is_read_by(lists, span, text))
     .map(span => (span.start, text_of(text[span.start..span.end])))
-  for list in lists {
-    for member in list.members {
-      if member.object is none { found.push((member.at, text_of(member.spelling))) }
-    }
-  }
-
+  lacking = members_of(lists).filter(member => member.object is none)
+  found.append(lacking.map(member => (member.at, text_of(member.spelling))))
   found.sort_by(each => each.0)
   found.map(each => each.1)
+}
+
+// All of it is in the list, apart from any id that it took in.
+pub spec fn lies_within(unknown: Span, list: Span, text: [Char]) -> Bool {
+  list.start <= unknown.start < list.end
+    and (unknown.end <= list.end or (id_after(text, list) is some(id) and id.end == unknown.end))
 }
 
 // Whether an unknown token lies within a list. It only took in an id for being unknown, so that
 // part doesn't count. The lists have to be in order.
 fn is_read_by(lists: [Shorthand], unknown: Span, text: [Char]) -> Bool {
+  claim if result {
+    any list in lists { lies_within(unknown, list.span, text) }
+  }
+
   list =
     lists.get(lists.partition_point(each => each.span.start <= unknown.start) - 1) else return false
   if list.span.end <= unknown.start { return false }
@@ -75,9 +167,20 @@ fn Holder.is_only_from(self, start: Size) -> Bool {
   self is :nothing or self == :starting_at(start)
 }
 
-fn holders_in(text: [Char], links: Links) -> List<Holder> {
+fn spans_of(links: Links) -> List<Span> {
+  links.mentions.map(mention => mention.span) + links.unknown
+}
+
+fn holders_in(text: [Char], spans: [Span]) -> List<Holder> {
+  claim result.size == text.size
+  claim every span in spans {
+    every at in span.start..span.end {
+      result.get(at) is some(holder) and (holder is :several or holder == :starting_at(span.start))
+    }
+  }
+
   var holders = List.filled(text.size, Holder.nothing)
-  for span in links.mentions.map(mention => mention.span) + links.unknown {
+  for span in spans {
     for edit holder in holders[span.start..span.end] {
       holder = if holder.is_only_from(span.start) { :starting_at(span.start) } else { :several }
     }
@@ -87,13 +190,28 @@ fn holders_in(text: [Char], links: Links) -> List<Holder> {
 }
 
 fn list_from(link: Span, text: [Char], holders: [Holder], catalog: Catalog) -> Shorthand? {
+  claim if result is some(list) {
+    goes_on_from(list, link, text) and every member in list.members {
+      is_looked_up(member, catalog) and is_free(member, link, holders)
+    }
+  }
+
   var start = link.end
   while start > link.start and text[start - 1].is_digit() { start -= 1 }
   if start == link.end { return none }
   stem = text[link.start..start]
   var members = List<Member>(), previous: Digits = [], joiner = Joiner.nothing, end = link.end
   while item_at(text, start) is some(item) {
-    if not holders[max(start, end)..item.end].all(each => each.is_only_from(link.start)) { break }
+    invariant every member in members {
+      is_looked_up(member, catalog) and is_free(member, link, holders)
+    }
+
+    invariant members.is_empty() or (end <= text.size and can_end_at(text, end))
+
+    if not holders[max(start, link.end)..item.end].all(each => each.is_only_from(link.start)) {
+      break
+    }
+
     if joiner is :other and is_quantity(text, item, previous) { break }
     first = match joiner {
       :nothing | :other => item.first
@@ -102,6 +220,10 @@ fn list_from(link: Span, text: [Char], holders: [Holder], catalog: Catalog) -> S
     }
 
     for number in numbers_in(first, item.last) else break {
+      invariant every member in members {
+        is_looked_up(member, catalog) and is_free(member, link, holders)
+      }
+
       members.push(member_of(stem, number, start, catalog))
       previous = number
     }
@@ -115,6 +237,8 @@ fn list_from(link: Span, text: [Char], holders: [Holder], catalog: Catalog) -> S
 }
 
 fn member_of(stem: [Char], number: [Char], at: Size, catalog: Catalog) -> Member {
+  claim result.at == at and is_looked_up(result, catalog)
+
   spelling = stem + number
   Member { at, spelling, object: catalog.object_named(spelling) }
 }
@@ -187,6 +311,8 @@ data Item { first: Digits, last: Digits?, end: Size }
 
 // Returns none if there's no number here, or only the start of something such as 20x or 95-96-105.
 fn item_at(text: [Char], start: Size) -> Item? {
+  claim if result is some(item) { start < item.end <= text.size and can_end_at(text, item.end) }
+
   middle = after_digits(text, start)
   if middle == start { return none }
   has_last = text[middle..] is [between, '0'..='9', ..] and is_hyphen(between)
@@ -218,6 +344,7 @@ fn after_digits(text: [Char], start: Size) -> Size { run_end(text, start, c => c
 // Returns the end of the run of characters that starts at `start` and passes the test.
 fn run_end(text: [Char], start: Size, belongs: fn(Char) -> Bool) -> Size {
   require start <= text.size
+  claim start <= result <= text.size
 
   var end = start
   while end < text.size and belongs(text[end]) { end += 1 }
