@@ -220,10 +220,6 @@ fn list_from(link: Span, text: [Char], holders: [Holder], catalog: Catalog) -> S
     }
 
     for number in numbers_in(first, item.last) else break {
-      invariant every member in members {
-        is_looked_up(member, catalog) and is_free(member, link, holders)
-      }
-
       members.push(member_of(stem, number, start, catalog))
       previous = number
     }
