@@ -48,6 +48,21 @@ expect_line 'Links to check (200000)'
 test "$(grep -cxF '  stdin:1  "PGC 70 001" was read as NGC 1' report)" = 200000
 test "$(grep -c '^  Gaia DR3 [0-9]*  stdin:1$' report)" = 200000
 
+# Nor with the number of its lists, each of which is also a token,
+awk 'BEGIN { for (i = 0; i < 100000; i++) printf "NGC 49999-50001, UGC %d; ", i }' \
+  | "$PROGRAM" catalog - > report
+expect_line '  undated     stdin:1  NGC 49999 | NGC 50000'
+expect_line 'Unknown designations (100001)'
+expect_line 'Shorthand (100000)'
+reading='"NGC 49999-50001" was read as NGC 49999 | NGC 50000 | NGC 50001 (unknown)'
+test "$(grep -cxF "  stdin:1  $reading" report)" = 100000
+
+# or with the length of one list.
+seq -s ', ' 49999 200000 | sed 's/^/NGC /' | "$PROGRAM" catalog - > report
+expect_line '  undated     stdin:1  NGC 49999 | NGC 50000'
+expect_line 'Unknown designations (150000)'
+expect_line 'Shorthand (1)'
+
 code=0
 "$PROGRAM" catalog missing 2> errors || code=$?
 test "$code" = 2
