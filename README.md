@@ -7,7 +7,8 @@ tokens that look like designations but aren't in the catalog.
     stet build
     tmp/main example/catalog.txt example/autumn.log
 
-Give it the catalog and then any number of logs, where `-` is standard input. That example prints:
+Give it the catalog and then any number of logs, where `-` is standard input. With `--no-shorthand`, it
+doesn't read lists and ranges (see "Shorthand"). That example prints:
 
     Entries (4)
       2026-09-12  example/autumn.log:2  M3
@@ -64,6 +65,47 @@ If spaces and then five or more digits follow an unknown token, it takes in that
 (`Gaia DR3 123456789`), unless a link has those digits. A linked designation takes in nothing, so
 `M31 213045` is just M31.
 
+## Shorthand
+`M81/82`, `NGC 7331, 7335 and 7337` and `M36-38` name several objects each. **These rules are guesses,** so
+the report's last section, which is left out if it's empty, shows how each list was read:
+
+    Shorthand (2)
+      log:1  "M81/82" was read as M81 | M82
+      log:2  "M36-38" was read as M36 | M37 (unknown) | M38
+
+A number that the catalog has is linked, with no line under "Links to check". One that it lacks is an
+unknown designation. A token that lies wholly within a list, such as `M65-66`, isn't unknown.
+
+- **A list** starts at a link that ends in digits (0 to 9). They're its first number, and the text before
+  them is its stem, such as `NGC ` or `Sh2-`. It goes on while a joiner and then a number or a range
+  follow. The joiners are `/`, `+`, `&`, `,`, `and` and `, and`, with any spaces around them. Each number
+  stands for the stem and that number.
+- **A range** is two numbers that touch one hyphen, where the second is one to nine higher. It stands for
+  each number from the first to the second, and may begin with the list's first number.
+- **A short number,** after `/` or a range's hyphen, replaces the last digits of the number before it, as
+  that was read. So `NGC 4038/9` has NGC 4039, and `M36-8` ends at M38. But a lone number after `/` is
+  taken as written if the catalog has only that reading, as in `M108/97`.
+
+**Write `;` to end a list,** as in `M13; 20 meteors`. A list also ends before a number or a range that:
+- runs into a letter or digit, or has `.` or `:` and a digit after it (`M13, 20x`, `M57, 21:40`)
+- has hyphens and further numbers but isn't a range (`M95-96-105`, `M13, 20-40`)
+- is part of another link, or of an unknown token that starts elsewhere (`M31 and 47 Tuc`)
+
+After any joiner but `/`, it also ends before one that:
+- doesn't start with as many digits as the number before it, or one more (`M27 and 2 meteors`)
+- has `"`, `'`, `’`, `°` or `%` directly after it
+- is followed by spaces and one of these whole words, in any case: x, mm, inch, s, sec, seconds, min,
+  mins, minutes, h, hours, mag, deg, degrees, stars, subs, frames, UT
+
+The guesses can be wrong either way:
+- Any other count or unit is read as an object, so `M13, 20 meteors` and `M13, 20″` link M20. So do
+  `M13/20 min` and `M13-20 min`, since units only count after the other joiners.
+- A list that ends too soon gives no warning. `M81, 82, 3`, `M8, 108`, `M81 or 82` and `M36 - 38` each
+  lose their last number. So does `M81 and 82` if the catalog has a designation such as `And 1`, though
+  `and 82` is then listed as unknown.
+- A list never starts at an unknown token, so `M82/81` links nothing if the catalog lacks M82.
+- The longest reading still comes first, so `M4-5` is M45 if the catalog has it.
+
 ## Links to check
 Spaces inside a designation never matter and the longest reading wins, so ordinary text can spell one by
 chance. Such a link is still made, but it's listed under "Links to check" if:
@@ -81,7 +123,7 @@ are in the order that its links start.
 - Hyphens never matter, so Messier's `M 17` and Minkowski's `M 1-7` are one designation. A catalog that
   has both is refused, and you have to rename one.
 - Some mentions may be neither linked nor listed: `NGC/224`, a prefix with a tab or an em dash after it,
-  the 82 of `M81/82`, and `4U 1700-37` if the catalog has nothing from 4U.
+  a number after the end of a list, and `4U 1700-37` if the catalog has nothing from 4U.
 - An unknown token doesn't take in a further number of under five digits, so `BD+16 1592` is listed as
   `BD+16`.
 - A catalog of long ids can have about 500,000 objects (see "Size").
@@ -102,13 +144,20 @@ are in the order that its links start.
   date that doesn't exist. It's only tested which day a date is read as, which end its year is at, just
   where it ends, and that nothing else is taken for a date.
 - It's linked to an object only where its text has one of that object's designations, with no letter or
-  digit on either side. It lists each such object once, and no other.
+  digit on either side, or by a list that the report shows. It lists each such object once, and no other.
 - Each designation that's written that way is linked, unless it overlaps a link that starts further
   left, or a longer one that starts with it. No link is just the start of a longer designation.†
-- Each number is inside a link or an unknown token, if it follows a known prefix, or any other word that
-  counts as one above.† No unknown token is in the catalog. It's only tested that a mistyped prefix
-  counts, which part of a designation is its prefix, just where a token starts and ends, when it takes
-  in a further number, and that nothing else is called unknown.
+- Each number is inside a link, an unknown token or a token that was read as a list, if it follows a
+  known prefix, or any other word that counts as one above.† No unknown token is in the catalog. It's
+  only tested that a mistyped prefix counts, which part of a designation is its prefix, just where a
+  token starts and ends, when it takes in a further number, and that nothing else is called unknown.
+- Shorthand takes away no link, and doesn't change the links to check. Each designation that a list was
+  read as is linked if the catalog has it, and is unknown otherwise. With `--no-shorthand`, no list is
+  read, and an entry has just its own links and unknown tokens.
+- A list starts at a link, and doesn't end inside a word. After that link, none of its numbers or ranges
+  starts inside a link or an unknown token that starts elsewhere. The other rules under "Shorthand" are
+  only tested: that a list is found at all, where it ends, which numbers it stands for and in what order,
+  and that a token within it stops being unknown.
 
 † These hold if extra/multi_search reports every place where a string occurs. The library doesn't
 prove that of its overlapping search, so it's tested here, against trying every place.
@@ -120,17 +169,18 @@ prove that of its overlapping search, so it's tested here, against trying every 
   order, and no other.
 - Each unknown token is listed once, with every entry that has it, once, and no other.
 - Each link that was chosen to be checked is listed. Choosing them is only tested.
+- Each list that was read is quoted, with a name for each of its numbers.
 - Those claims are about the bytes that go to standard output, when writing them succeeds. How a date,
   a place, an object's name or a heading is worded is only tested.
 
 Reading the files and their line endings, joining the logs in the order given, and the exit codes are
-only tested. The tests compare the tokens, the links and the whole report with a slow, plain version
-(src/plain.tests), on generated logs. Indexes and arithmetic that the compiler doesn't prove safe are
-checked at run time, and the proofs say nothing of a run that stops there or runs out of memory.
+only tested. The tests compare the tokens, the links, the lists and the whole report with a slow, plain
+version (src/plain.tests), on generated logs. Indexes and arithmetic that the compiler doesn't prove safe
+are checked at run time, and the proofs say nothing of a run that stops there or runs out of memory.
 
 ## Size
 Everything is held in memory. 100,000 entries against 50,000 objects take about a second and 130 MB, and
-a million against a million take about ten seconds and 2 GB.
+a million against a million take about ten seconds and 2 GB, or 2.3 GB if each has a short list.
 
 Long ids take far more. 100,000 objects that each have a Gaia and a 2MASS id take 800 MB, and 500,000
 take nearly 4 GB. A catalog whose search tables would take over 4 GB is refused.
