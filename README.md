@@ -145,8 +145,9 @@ are in the order that its links start.
   where it ends, and that nothing else is taken for a date.
 - It's linked to an object only where its text has one of that object's designations, with no letter or
   digit on either side, or by a list that the report shows. It lists each such object once, and no other.
-- Each designation that's written that way is linked, unless it overlaps a link that starts further
-  left, or a longer one that starts with it. No link is just the start of a longer designation.†
+- Each designation that's written with no letter or digit on either side is linked, unless it overlaps a
+  link that starts further left, or a longer one that starts with it. No link is just the start of a
+  longer designation.†
 - Each number is inside a link, an unknown token or a token that was read as a list, if it follows a
   known prefix, or any other word that counts as one above.† No unknown token is in the catalog. It's
   only tested that a mistyped prefix counts, which part of a designation is its prefix, just where a
