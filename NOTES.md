@@ -1,11 +1,14 @@
 # Notes
 
 ## Open questions about the spec
-None.
+- **Should "Sh2-0155" link Sh2-155?** Today it doesn't, and is listed as unknown. Zeros at the start of any
+  number are meant to be ignored, but by rule 2 "Sh2-0155" is "Sh20155" and Sh2-155 is Sh2155. Those differ
+  just as NGC 2024 and NGC 224 do, which rule 12 keeps apart. So digits with only spaces or hyphens between
+  them are one number. Linking such spellings ("MCG+07-02-016", "PK 064-05.1") needs an exception to rule 2.
 
 ## Rules that must always hold
-1. An object is linked only where one of its designations is written with no letter or digit on either
-   side, or by shorthand that the report shows. M3 is never found inside M31.
+1. An object is linked only where one of its designations is written, with any padding, and with no letter
+   or digit on either side, or by shorthand that the report shows. M3 is never found inside M31.
 2. Spaces, hyphens and letter case inside a designation never change which object it names.
 3. No designation names two objects.
 4. An entry lists each object that it mentions, and lists it once.
@@ -17,6 +20,10 @@ None.
    date from further up the log.
 9. A warning never changes which objects an entry is linked to.
 10. Shorthand only adds: every link that's made without it is still made.
+11. A spelling that the catalog lists, zeros and all, names its own line. Padding never gets a catalog
+    refused.
+12. Only padding is ignored: "NGC 2240" and "NGC 2024" never link NGC 224.
+13. Padding alone never puts a link under "Links to check", or takes one off.
 
 ## Other rules
 - Of matches that overlap, the leftmost and then the longest wins, so "Orion Nebula" doesn't also link
@@ -34,8 +41,11 @@ None.
   or hyphens. A tab, an em dash and a wave dash don't, so a designation can't run across them, or across
   lines.
 - A link's spaces and hyphens are compared with the catalog's place by place, so "Sh2-15 5" is listed to
-  check against "Sh2-155". Only spellings of that designation count, and not the object's others. An
-  invisible character counts as a space there.
+  check against "Sh2-155". Only that line's spellings of that designation count, with any padding, and
+  not the object's others. An invisible character counts as a space there.
+- A space or a hyphen after a padding zero is still between two digits, so "M0 3" is M3 and is listed to
+  check.
+- Padding isn't ignored within a token's prefix, when deciding what looks like a designation.
 - Letters and digits are those of any script. Accents matter, but not how they're encoded, and ’ is '.
   The Turkish ı and İ aren't cases of i. An accent or a vowel sign is part of its word, so it's no
   boundary.
@@ -48,7 +58,7 @@ None.
 - Invisible characters don't hide a date or a comment's `#`, and a date can have any of those hyphens. A
   date that runs into a word, as in 2026-09-13T2130, counts, and its line stays whole as the entry's
   text, with any marks before the date. One that runs into another digit isn't a date.
-- Unknown tokens that differ only in spaces, hyphens or case are listed as one.
+- Unknown tokens that differ only in spaces, hyphens, case or padding are listed as one.
 - Nothing is printed if a file isn't UTF-8, a log has a date that doesn't exist, or a designation has no
   letter or digit. The message gives the line.
 - The report shows a tab as a space, and any other control character as U+FFFD.
