@@ -60,6 +60,13 @@ test "an unknown token is listed once, with each entry that has it" with scenari
   })
 }
 
+test "unknown tokens that differ only in padding are one, under the first spelling" with scenarios {
+  with_tool(() => {
+    report = run_command("sky -", input: "NGC 0999 or NGC 00999\nNGC 999, NGC 9990").stdout
+    expect report.ends_with("(2)\n  NGC 0999  stdin:1, stdin:2\n  NGC 9990  stdin:2\n")
+  })
+}
+
 test "a doubtful link is made, and pointed out" with scenarios {
   with_tool(() => {
     report = run_command("sky -", input: "M3 1 hour").stdout
@@ -677,6 +684,7 @@ table Phrase  | text: Str {
   number      | "22"
   unknown     | "NGC 2244"
   respelled   | "ngc-2244"
+  zeros       | "NGC 02244"
   source      | "Gaia DR3 12345"
   next_source | "Gaia DR3 12346"
   mistyped    | "Mesier 3"

@@ -13,6 +13,20 @@ pub fn key(text: [Char]) -> Text {
   written(text.filter(c => not is_gap(c))).replace("É", "é").lower_ascii()
 }
 
+// Rewrites each number of a key, unless it begins the key or comes after a digit and a point.
+pub fn unpadded(padded: Str) -> Text {
+  chars = padded.char_list()
+  var short = "", start: Size = 0
+  for run in chars.chunks_by(c => c.is_digit()) {
+    is_kept = not run[0].is_digit() or chars[..start] is [] | [.., '0'..='9', '.']
+    first = if is_kept { 0 } else { run.find_where(c => c != '0') else run.size - 1 }
+    short.add(written(run[first..]))
+    start += run.size
+  }
+
+  short
+}
+
 fn is_gap(c: Char) -> Bool { c is ' ' | '-' | '\u{a0}' | '–' }
 
 fn is_mark(c: Char) -> Bool { c is '.' | ':' | '#' | '_' | '+' }
@@ -366,9 +380,10 @@ pub fn report(objects: Names, given: [Entry], reads_shorthand: Bool) -> Text {
     var seen = Set<Text>()
     for spelling in found.unknown {
       token = spelling.char_list()
-      if seen.has(key(token)) { continue }
-      seen.add(key(token))
-      match unknown.find_where(((first, _)) => key(first.char_list()) == key(token)) {
+      short = unpadded(key(token))
+      if seen.has(short) { continue }
+      seen.add(short)
+      match unknown.find_where(((first, _)) => unpadded(key(first.char_list())) == short) {
         some(at) => unknown[at].1.push(entry.place)
         none => unknown.push((written(token), [entry.place]))
       }

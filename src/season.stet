@@ -3,6 +3,7 @@ import ./catalog { ObjectId }
 import ./designation { Key, characters, key_of, text_of }
 import ./links { Linker, has_no_repeats }
 import ./logs { Entry }
+import ./padding { unpadded }
 import ./shorthand { Member, all_objects, all_unknown, is_looked_up, lies_within, lists_in }
 
 pub data DoubtfulLink { spelling: Text, object: ObjectId, passed_over: ObjectId? }
@@ -162,20 +163,21 @@ pub fn Season.histories(self) -> Map<ObjectId, List<Size>> {
 // An unknown token as it was first written, and the positions of the entries that have it.
 pub data UnknownToken { spelling: Text, entries: List<Size> }
 
-// Spellings with the same key are one token, since one new variant would link them all.
+// Spellings that differ only in spaces, hyphens, case or padding are one token.
+fn token_key(spelling: Str) -> Key { unpadded(key_of(characters(spelling))) }
+
 pub fn Season.unknown_tokens(self) -> Map<Key, UnknownToken> {
   // Each unknown token is listed, with each entry that has it.
   claim every at, linked in @entries {
     every spelling in linked.unknown {
-      result.get(key_of(characters(spelling))) is some(token) and token.entries.has(at)
+      result.get(token_key(spelling)) is some(token) and token.entries.has(at)
     }
   }
 
   // No other entry is listed with it, and none is listed twice.
   claim every key, token in result {
     every at in token.entries {
-      at < @entries.size
-        and any spelling in @entries[at].unknown { key_of(characters(spelling)) == key }
+      at < @entries.size and any spelling in @entries[at].unknown { token_key(spelling) == key }
     }
   }
 
@@ -183,7 +185,7 @@ pub fn Season.unknown_tokens(self) -> Map<Key, UnknownToken> {
 
   // It's shown as the first of those entries spells it.
   claim every key, token in result {
-    key_of(characters(token.spelling)) == key
+    token_key(token.spelling) == key
       and token.entries.first() is some(at)
       and at < @entries.size
       and @entries[at].unknown.has(token.spelling)
@@ -197,26 +199,26 @@ pub fn Season.unknown_tokens(self) -> Map<Key, UnknownToken> {
 
     invariant every i in 0..at {
       every each in @entries[i].unknown {
-        tokens.get(key_of(characters(each))) is some(known) and known.entries.has(i)
+        tokens.get(token_key(each)) is some(known) and known.entries.has(i)
       }
     }
 
     for done, spelling in linked.unknown {
       invariant every i in 0..at {
         every each in @entries[i].unknown {
-          tokens.get(key_of(characters(each))) is some(known) and known.entries.has(i)
+          tokens.get(token_key(each)) is some(known) and known.entries.has(i)
         }
       }
 
       invariant every i in 0..done {
-        tokens.get(key_of(characters(linked.unknown[i]))) is some(known) and known.entries.has(at)
+        tokens.get(token_key(linked.unknown[i])) is some(known) and known.entries.has(at)
       }
 
       invariant every _, token in tokens {
         is_ascending(token.entries) and every each in token.entries { each <= at }
       }
 
-      key = key_of(characters(spelling))
+      key = token_key(spelling)
       edit token = tokens.get_or_insert(key, UnknownToken { spelling, entries: [] })
       if token.entries.last() != at { token.entries.push(at) }
     }

@@ -1,0 +1,25 @@
+// The zeros that pad a number, as in "NGC 0891". They're found in a key, where spaces and hyphens
+// are already gone, since otherwise "NGC 2 024" would name another object than "NGC 2024" does.
+import ./designation { Key }
+
+// Whether the key's last number is a lone zero, which would be padding if a digit came next. It
+// wouldn't be at the start of the key, or after a digit and a point.
+fn ends_in_spare_zero(key: [u8]) -> Bool {
+  key is [.., _, '0'] and key is not [.., '0'..='9', '0'] | [.., '0'..='9', '.', '0']
+}
+
+// Adds a byte to a key that has no padding, and keeps it so.
+pub fn add_unpadded(edit key: Key, byte: u8) {
+  if byte.is_digit() and ends_in_spare_zero(key) {
+    key[key.size - 1] = byte
+  } else {
+    key.push(byte)
+  }
+}
+
+pub fn unpadded(key: [u8]) -> Key {
+  var short = List<u8>()
+  short.reserve(key.size)
+  for byte in key { add_unpadded(edit short, byte) }
+  short
+}
