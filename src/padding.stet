@@ -23,3 +23,21 @@ pub fn unpadded(key: [u8]) -> Key {
   for byte in key { add_unpadded(edit short, byte) }
   short
 }
+
+// A key without the zeros that start its numbers, whether or not they're padding. Which of them are
+// padding depends on where a designation starts and ends, so this is what a search can look for.
+// For each of its bytes, `places` has the position in the key.
+pub type Skeleton { pub readonly bytes: Key, pub readonly places: List<Size> }
+
+pub fn Skeleton.new(key: [u8]) -> Skeleton {
+  var bytes = List<u8>(), places = List<Size>()
+  bytes.reserve(key.size)
+  places.reserve(key.size)
+  for at, byte in key {
+    if byte == '0' and bytes is not [.., '0'..='9'] { continue }
+    bytes.push(byte)
+    places.push(at)
+  }
+
+  Skeleton { bytes, places }
+}

@@ -1,6 +1,8 @@
-// Finds keys in a text, however they're spaced, hyphenated or capitalized there.
+// Finds keys in a text, however they're spaced, hyphenated or capitalized there, and with any
+// padding.
 import extra/multi_search
 import ./designation { Key, Span, add_to_key, is_trimmed, key_part, plain_key }
+import ./padding { Skeleton }
 
 // The key of a whole text. For each byte of it, `origins` has the character that it came from.
 pub type KeyedText { key: Key, origins: List<Size>, pub readonly chars: ProofOnly<List<Char>> }
@@ -36,6 +38,15 @@ fn KeyedText.source_of(self, bytes: Span) -> Span? {
   }
 
   Span { start: @origins[bytes.start], end: @origins[bytes.end - 1] + 1 }
+}
+
+fn KeyedText.sources_of(self, ranges: [Span]) -> List<Span> {
+  claim every span in result { span.start < span.end <= @chars.size }
+  claim every range in ranges {
+    if @source_of(range) is some(span) { result.has(span) }
+  }
+
+  ranges.filter_map(range => @source_of(range))
 }
 
 // Where the key of a span is in the key of the whole text.
@@ -99,15 +110,7 @@ pub fn KeySearch.find_all(self, text: KeyedText) -> List<Span> {
   }
 
   found = @occurrences(text.key)
-  var spans = List<Span>()
-  for done, bytes in found {
-    invariant every range in found[..done] {
-      if text.source_of(range) is some(span) { spans.has(span) }
-    }
-
-    if text.source_of(bytes) is some(span) { spans.push(span) }
-  }
-
+  spans = text.sources_of(found)
   prove every span: Span {
     if @misses_nothing_in(text)
         and is_trimmed(text.chars, span)
@@ -126,4 +129,63 @@ pub fn KeySearch.find_all(self, text: KeyedText) -> List<Span> {
   }
 
   spans
+}
+
+// Finds keys by their skeletons, so its tables are no larger than a KeySearch's for the same keys.
+// A skeleton lacks any zeros that begin its key, and its last number if that's 0, so those are
+// looked for beside it.
+pub type PaddedSearch { skeletons: KeySearch, most_leading_zeros: Size, before_zero: Set<Key> }
+
+pub fn PaddedSearch.new(keys: [Key]) -> PaddedSearch {
+  var skeletons = Set<Key>(), most_leading_zeros: Size = 0, before_zero = Set<Key>()
+  for key in keys {
+    most_leading_zeros = max(most_leading_zeros, key.skip(0, "0"))
+    skeleton = Skeleton(key).bytes
+    if skeleton.is_empty() { continue }
+    if key.last() != skeleton.last() { before_zero.add(skeleton) }
+    skeletons.add(skeleton)
+  }
+
+  PaddedSearch { skeletons: KeySearch(skeletons.keys()), most_leading_zeros, before_zero }
+}
+
+// Adds a range of the bytes, and those that also take in zeros that a key could begin with.
+fn PaddedSearch.add_range(self, edit ranges: List<Span>, bytes: [u8], range: Span) {
+  ranges.push(range)
+  for start in reverse max(range.start - @most_leading_zeros, 0)..range.start {
+    if bytes[start] != '0' { return }
+    ranges.push(Span { start, end: range.end })
+  }
+}
+
+fn PaddedSearch.candidates(self, bytes: [u8]) -> List<Span> {
+  var ranges = List<Span>()
+  if @most_leading_zeros > 0 {
+    // A key that's all zeros has no skeleton.
+    for at, byte in bytes {
+      if byte == '0' {
+        @add_range(edit ranges, bytes, Span { start: at, end: at + 1 })
+      }
+    }
+  }
+
+  skeleton = Skeleton(bytes)
+  for found in @skeletons.occurrences(skeleton.bytes) {
+    range = Span { start: skeleton.places[found.start], end: skeleton.places[found.end - 1] + 1 }
+    @add_range(edit ranges, bytes, range)
+    zeros_end = skeleton.places.get(found.end) else bytes.size
+    if range.end < zeros_end and @before_zero.has(skeleton.bytes[found.start..found.end]) {
+      for at in range.end..zeros_end {
+        @add_range(edit ranges, bytes, Span { start: range.start, end: at + 1 })
+      }
+    }
+  }
+
+  ranges
+}
+
+// Returns every place where a key occurs with any padding, and some where only other zeros differ.
+// Each comes once, and those with one start are in order of their ends.
+pub fn PaddedSearch.find_all(self, text: KeyedText) -> List<Span> {
+  text.sources_of(@candidates(text.key))
 }

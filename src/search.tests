@@ -1,5 +1,6 @@
 import random
-import ./designation { characters, is_gap, key_of }
+import ./designation { characters, is_gap, key_of, text_of }
+import ./plain
 
 // This is the condition `misses_nothing_in`, and also that nothing else is found.
 fn expect_every_occurrence(keys: [Key], bytes: [u8]) {
@@ -59,4 +60,60 @@ test "the spans are just those that spell a key" (symbols: List<Symbol>) {
 
   found = KeySearch(keys[..]).find_all(KeyedText(text))
   expect found.sorted_by(span => (span.end, span.start)) == expected
+}
+
+fn padded_finds(spelling: Str, line: Str) -> List<Text> {
+  text = characters(line)
+  found = PaddedSearch([key_of(characters(spelling))]).find_all(KeyedText(text))
+  found.map(span => text_of(text[span.start..span.end]))
+}
+
+test "a key is found with any padding" {
+  expect padded_finds(each("M31", "M031"), "M31, m-0031, M301") == ["M31", "m-0031"]
+}
+
+test "so is one that begins or ends with a zero, whatever is beside it" {
+  expect padded_finds("0957+561", "{each("saw", "M3", "0")} 0957+0561").has("0957+0561")
+  expect padded_finds("Field 0", "Field 000 7 times").has("Field 000")
+}
+
+test "zeros after a key aren't tried, unless its last number is 0" {
+  expect padded_finds("Orion", "0 0 Orion 0 0") == ["Orion"]
+}
+
+type Part = zero | one | point | letter
+
+fn spelled(parts: [Part]) -> Text { parts.map(part => ["0", "1", ".", "a"][Int(part)]).join("") }
+
+fn expect_every_padding(search: PaddedSearch, keys: [Text], line: Str) {
+  wanted = Set.of(keys.map(key => plain.unpadded(key)))
+  found = search.find_all(KeyedText(line.char_list()))
+  for start in 0..line.size {
+    ends = found.filter(span => span.start == start).map(span => span.end)
+    expect ends == Set.of(ends).keys().sorted()
+    for end in start + 1..=line.size {
+      if wanted.has(plain.unpadded(line[start..end])) { expect ends.has(end) }
+    }
+  }
+}
+
+type Word = List<Part> where 1 <= it.size <= 5
+
+test "every padding of every key is found once" (words: List<Word>, line: List<Part>) {
+  keys = words.map(word => spelled(word))
+  expect_every_padding(PaddedSearch(keys.map(key => copy key.bytes)), keys, spelled(line))
+}
+
+test "every padding of any short key is found in any short text" {
+  set_time_limit(120s)
+  var texts: List<Text> = [""], keys = List<Text>()
+  for size in 1..=5 {
+    texts = texts.flat_map(text => Part.all.map(part => text + spelled([part])))
+    if size <= 3 { keys.append(texts) }
+  }
+
+  for key in keys {
+    search = PaddedSearch([copy key.bytes])
+    for text in texts { expect_every_padding(search, [key], text) }
+  }
 }
