@@ -1,6 +1,7 @@
 // The catalog: a line for each object, with its designations separated by | or by tabs.
 import unicode
 import ./designation { Key, characters, is_alphanumeric, is_blank, key_of }
+import ./padding { unpadded }
 import ./spellings { Spellings }
 
 pub type ObjectId = index of Catalog.objects
@@ -8,10 +9,13 @@ pub type ObjectId = index of Catalog.objects
 // An object is called by the first designation on its line.
 pub data Object { name: Text, line_number: Int }
 
+type Owners = one(ObjectId) | several
+
 pub type Catalog {
   pub readonly objects: List<Object>,
   pub readonly spellings: Spellings,
   owners: Map<Key, ObjectId>,
+  padded: Map<Key, Owners>,  // the owners of the keys that have padding, by what's left without it
 }
   claim every _, object in @owners { Int(object) < @objects.size }
 
@@ -72,7 +76,7 @@ pub fn parse(text: Str) -> Catalog {
     }
   }
 
-  var catalog = Catalog { objects: [], spellings: Spellings(), owners: Map() }
+  var catalog = Catalog { objects: [], spellings: Spellings(), owners: Map(), padded: Map() }
   var problems = List<Problem>()
   for index, line in text.lines() {
     invariant if problems.is_empty() {
@@ -183,7 +187,7 @@ fn Catalog.add_designation(edit self, spelling: [Char], object: ObjectId) {
 
   // A designation is never taken from the object that has it.
   claim every known, first in old @owners { @owners.get(known) == first }
-  claim if succeeds { @object_named(spelling) == object }
+  claim if succeeds { @owners.get(key_of(spelling)) == object }
   claim every key, owner in @owners {
     (old @owners).has(key) or (key == key_of(spelling) and owner == object)
   }
@@ -196,14 +200,30 @@ fn Catalog.add_designation(edit self, spelling: [Char], object: ObjectId) {
   key = key_of(spelling)
   if key.is_empty() or not spelling.any(c => is_alphanumeric(c)) { fail Mistake.no_letter_or_digit }
   if @owners.get(key) is some(owner) and owner != object { fail Mistake.taken_by(@objects[owner]) }
+  short = unpadded(key)
+  if short != key {
+    edit owners = @padded.get_or_insert(short, :one(object))
+    if owners != :one(object) { owners = :several }
+  }
+
   @owners[key] = object
   @spellings.add(spelling)
 }
 
-// The object that a key names.
+// The object whose line lists a key, zeros and all.
 pub spec fn Catalog.owner(self, key: [u8]) -> Object? { @objects.get(Int(try @owners.get(key))) }
 
-pub fn Catalog.object_named(self, spelling: [Char]) -> ObjectId? { @owners.get(key_of(spelling)) }
+// A spelling that isn't listed names an object if ignoring its padding leaves just that one.
+pub fn Catalog.object_named(self, spelling: [Char]) -> ObjectId? {
+  key = key_of(spelling)
+  if @owners.get(key) is some(listed) { return listed }
+  short = unpadded(key)
+  match (@owners.get(short), @padded.get(short)) {
+    (some(object), none) | (none, some(:one(object))) => object
+    (some(object), some(:one(other))) if object == other => object
+    else => none
+  }
+}
 
 pub fn Catalog.ids(self) -> List<ObjectId> {
   claim result.size == @objects.size and every at, id in result { Int(id) == at }

@@ -14,6 +14,19 @@ test "any designation on a line names its object" {
   expect name_of(catalog, each("NGC 22", "M", "")) is none
 }
 
+test "padding is ignored, in a spelling and in the catalog" {
+  catalog = parse(each("M31", "M031", "M31 | M031", "M031 | M0031"))
+  expect name_of(catalog, each("M31", "M031", "M00031")) == catalog.objects[0].name
+  expect name_of(catalog, each("M310", "M301", "0M31")) is none
+}
+
+test "spellings that differ only in padding can be on different lines" {
+  lines = each("F7 F07", "F07 F7", "F07 F007", "F07 F007 F7").words().list()
+  catalog = parse(lines.join("\n"))
+  for line in lines { expect name_of(catalog, line) == line }
+  expect name_of(catalog, "F0007") is none
+}
+
 test "comments, blank lines, empty cells and a byte-order mark are skipped" {
   catalog = parse("\u{feff}# Messier\r\n\r\n | M1 || Crab |\r\n\t\t\r\n  # M2\r\n")
   expect catalog.objects == [Object { name: "M1", line_number: 3 }]

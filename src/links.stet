@@ -2,10 +2,10 @@
 import unicode
 import ./catalog { Catalog, ObjectId }
 import ./designation { Key, Span, can_end_at, can_start_at, is_trimmed, plain_key, stands_alone }
-import ./search { KeySearch, KeyedText }
+import ./search { KeyedText, PaddedSearch }
 import ./tokens { TokenFinder, id_after, is_odd_word }
 
-pub type Linker { pub readonly catalog: Catalog, designations: KeySearch, tokens: TokenFinder }
+pub type Linker { pub readonly catalog: Catalog, designations: PaddedSearch, tokens: TokenFinder }
   claim every key: Key {
     if @catalog.owner(key) is not none { @designations.keys.has(key) }
   }
@@ -16,7 +16,7 @@ pub fn Linker.new(take catalog: Catalog) -> Linker {
   }
 
   keys = catalog.keys()
-  Linker { catalog, designations: KeySearch(keys), tokens: TokenFinder(keys) }
+  Linker { catalog, designations: PaddedSearch(keys), tokens: TokenFinder(keys) }
 }
 
 pub data Mention { span: Span, object: ObjectId }

@@ -49,6 +49,12 @@ test "spaces, hyphens and case never change the object" {
   expect linked("Ω-cen") == "ω Cen"
 }
 
+test "nor do they change whether a zero is padding" {
+  expect linked(each("M0 31", "M 0-0-31", "NGC 02 24")) == "M31"
+  expect linked(each("NGC 2024", "NGC 2 024", "NGC 2-024"), each("NGC 224", "NGC 2-24")) == ""
+  expect unknown("Sh2-0155", "Sh2-155") == ["Sh2-0155"]
+}
+
 test "a hyphen from another script's keyboard is still a hyphen" {
   expect linked(each("M\u{ff0d}31", "M\u{5be}31", "M3\u{ff0d}1")) == "M31"
 }

@@ -46,16 +46,23 @@ const common_prefixes = """
   """
 pub const ordinary_words = "iso sqm nelm fov fwhm mag alt az ra dec pa ut utc gmt jd mjd stack f x"
 
-pub type Rules { owners: Map<Text, Int>, spellings: List<Text>, pub readonly prefixes: List<Text> }
+pub type Rules {
+  owners: Map<Text, Int>,
+  unpadded_owners: Map<Text, List<Int>>,
+  spellings: List<Text>,
+  pub readonly prefixes: List<Text>,
+}
 
 pub fn Rules.new(objects: Names) -> Rules {
   var owners = Map<Text, Int>(), spellings = List<Text>(), prefixes = List<Text>()
+  var unpadded_owners = Map<Text, List<Int>>()
   for prefix in common_prefixes.words() { prefixes.push(prefix) }
   for object, names in objects {
     for name in names {
       spellings.push(name)
       chars = key(name.char_list()).char_list()
       owners[written(chars)] = object
+      _ = unpadded_owners.get_or_insert(unpadded(written(chars)), []).push_unique(object)
       for at, c in chars {
         if not c.is_digit() or not chars[..at].any(each => is_letter(each)) { continue }
         prefixes.push(written(without_separator(chars[..at])))
@@ -64,7 +71,15 @@ pub fn Rules.new(objects: Names) -> Rules {
     }
   }
 
-  Rules { owners, spellings, prefixes }
+  Rules { owners, unpadded_owners, spellings, prefixes }
+}
+
+// The object that lists this spelling, or else the only one that has it with other padding.
+fn Rules.owner(self, spelling: [Char]) -> Int? {
+  exact = key(spelling)
+  if @owners.get(exact) is some(object) { return object }
+  objects = try @unpadded_owners.get(unpadded(exact))
+  if objects.size == 1 { objects[0] } else { none }
 }
 
 // Tries a token at each digit that isn't in the last one.
@@ -147,7 +162,7 @@ pub fn Rules.readings(self, text: [Char], start: Size) -> List<(Size, Int)> {
   if is_gap(text[start]) or is_in_word(text, start - 1) { return readings }
   for end in reverse start + 1..text.size + 1 {
     if is_gap(text[end - 1]) or is_in_word(text, end) { continue }
-    if @owners.get(key(text[start..end])) is some(object) { readings.push((end, object)) }
+    if @owner(text[start..end]) is some(object) { readings.push((end, object)) }
   }
 
   readings
@@ -278,7 +293,7 @@ fn Rules.numbers(
 
   first = if joiner == "/" { filled_out(parts[0], before) } else { parts[0] }
   if parts.size == 1 {
-    known = [first, parts[0]].filter(number => @owners.has(key("{stem}{number}".char_list())))
+    known = [first, parts[0]].filter(number => @owner("{stem}{number}".char_list()) is not none)
     return [known.first() else first]
   }
 
@@ -346,7 +361,7 @@ pub fn Rules.read(self, text: [Char], reads_shorthand: Bool = true) -> Reading {
 
     for (start, spelling) in lists.flat_map(((_, members)) => members) {
       if start != at { continue }
-      match @owners.get(key(spelling.char_list())) {
+      match @owner(spelling.char_list()) {
         some(object) => _ = reading.objects.push_unique(object)
         none => reading.unknown.push(spelling)
       }
@@ -354,7 +369,7 @@ pub fn Rules.read(self, text: [Char], reads_shorthand: Bool = true) -> Reading {
   }
 
   for (span, members) in lists {
-    named = members.map(((_, spelling)) => (spelling, copy @owners.get(key(spelling.char_list()))))
+    named = members.map(((_, spelling)) => (spelling, @owner(spelling.char_list())))
     reading.lists.push((span, named))
   }
 

@@ -89,10 +89,12 @@ fn KeySearch.occurrences(self, bytes: [u8]) -> List<Span> {
 
 // The library doesn't prove that its overlapping search is complete. So claims that nothing is
 // missed have this as their condition, and search.tests tests it.
-pub spec fn KeySearch.misses_nothing_in(self, text: KeyedText) -> Bool {
+pub spec fn KeySearch.misses_nothing_in(self, text: KeyedText) -> Bool { @is_complete_in(text.key) }
+
+spec fn KeySearch.is_complete_in(self, bytes: [u8]) -> Bool {
   every range: Span {
-    if range.end <= text.key.size and @keys.has(text.key[range.start..range.end]) {
-      @occurrences(text.key).has(range)
+    if range.end <= bytes.size and @keys.has(bytes[range.start..range.end]) {
+      @occurrences(bytes).has(range)
     }
   }
 }
@@ -134,9 +136,16 @@ pub fn KeySearch.find_all(self, text: KeyedText) -> List<Span> {
 // Finds keys by their skeletons, so its tables are no larger than a KeySearch's for the same keys.
 // A skeleton lacks any zeros that begin its key, and its last number if that's 0, so those are
 // looked for beside it.
-pub type PaddedSearch { skeletons: KeySearch, most_leading_zeros: Size, before_zero: Set<Key> }
+pub type PaddedSearch {
+  skeletons: KeySearch,
+  most_leading_zeros: Size,
+  before_zero: Set<Key>,  // the skeletons of the keys whose last number is 0
+  pub readonly keys: ProofOnly<List<Key>>,
+}
 
 pub fn PaddedSearch.new(keys: [Key]) -> PaddedSearch {
+  claim if succeeds { result.keys == keys }
+
   var skeletons = Set<Key>(), most_leading_zeros: Size = 0, before_zero = Set<Key>()
   for key in keys {
     most_leading_zeros = max(most_leading_zeros, key.skip(0, "0"))
@@ -146,7 +155,12 @@ pub fn PaddedSearch.new(keys: [Key]) -> PaddedSearch {
     skeletons.add(skeleton)
   }
 
-  PaddedSearch { skeletons: KeySearch(skeletons.keys()), most_leading_zeros, before_zero }
+  PaddedSearch {
+    skeletons: KeySearch(skeletons.keys()),
+    most_leading_zeros,
+    before_zero,
+    keys: proof_only(keys),
+  }
 }
 
 // Adds a range of the bytes, and those that also take in zeros that a key could begin with.
@@ -182,6 +196,10 @@ fn PaddedSearch.candidates(self, bytes: [u8]) -> List<Span> {
   }
 
   ranges
+}
+
+pub spec fn PaddedSearch.misses_nothing_in(self, text: KeyedText) -> Bool {
+  @skeletons.is_complete_in(Skeleton(text.key).bytes)
 }
 
 // Returns every place where a key occurs with any padding, and some where only other zeros differ.
