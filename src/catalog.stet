@@ -207,7 +207,7 @@ fn Catalog.add_designation(edit self, spelling: [Char], object: ObjectId) {
   }
 
   @owners[key] = object
-  @spellings.add(spelling)
+  @spellings.add(spelling, object)
 }
 
 // The object whose line lists a key, zeros and all.

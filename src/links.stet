@@ -263,7 +263,7 @@ fn doubts_about(
   doubted = Set.of(doubts.map(doubt => doubt.mention.span.start))
   for mention in mentions {
     if doubted.has(mention.span.start) { continue }
-    if catalog.spellings.is_unusual(text[mention.span.start..mention.span.end]) {
+    if catalog.spellings.is_unusual(text[mention.span.start..mention.span.end], mention.object) {
       doubts.push(Doubt { mention, passed_over: none })
     }
   }

@@ -121,6 +121,22 @@ test "a split is only usual between the digits where the catalog has one" {
   expect doubted("Sh2 155, Sh21-55, Sh2-15 5 times", "Sh2-155") == ["Sh21-55", "Sh2-15 5"]
 }
 
+test "a split is in the same place with any padding" {
+  listed = each("BD+5 1668", "BD+05 1668", "BD+005 1668")
+  zeros = each("", "0", "00")
+  expect doubted("BD+{zeros}5 1668, BD+{zeros}51 668", listed) == ["BD+{zeros}51 668"]
+}
+
+test "a space after a padding zero is a split" {
+  expect doubted("M031, a type M0 3 times", each("M3\nM31", "M003\nM031")) == ["M0 3"]
+}
+
+test "a line's spellings count with any padding, and another line's don't" {
+  expect doubted("h 7, h 07, h 007", each("h 7", "h 07", "H 7 | h 07")) == []
+  expect doubted("h 7, h 07", "H 7\nh 07") == ["h 7"]
+  expect doubted("F1 2, F01 2", "F12\nF01 2") == ["F1 2"]
+}
+
 test "a word processor's spaces and hyphens are doubted as plain ones are" {
   expect doubted("m\u{a0}42, m–42, M4–2", "M42") == ["m\u{a0}42", "M4–2"]
 }

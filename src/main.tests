@@ -689,6 +689,37 @@ test "a number in the log can be padded" with scenarios {
   expect_report("M31 | NGC 224\nNGC 891\nIC 434\nM1", log, expected)
 }
 
+test "so can a number in the catalog" with scenarios {
+  log = """
+    2026-10-04 M31 and NGC 891
+    NGC 00891 again
+    PK 64+5.1 is stellar
+    BD+5 1668 is red
+    """
+  expected = """
+    Entries (4)
+      2026-10-04  log:1  M031 | NGC0891
+      2026-10-04  log:2  NGC0891
+      2026-10-04  log:3  PK 064+05.1
+      2026-10-04  log:4  BD+05 1668
+
+    Objects observed (4 of 4)
+      M031 (1 entry)
+        2026-10-04  log:1  M31 and NGC 891
+      NGC0891 (2 entries)
+        2026-10-04  log:1  M31 and NGC 891
+        2026-10-04  log:2  NGC 00891 again
+      PK 064+05.1 (1 entry)
+        2026-10-04  log:3  PK 64+5.1 is stellar
+      BD+05 1668 (1 entry)
+        2026-10-04  log:4  BD+5 1668 is red
+
+    Unknown designations (0)
+
+    """
+  expect_report("M031 | NGC0224\nNGC0891\nPK 064+05.1\nBD+05 1668", log, expected)
+}
+
 test "only padding is ignored" with scenarios {
   log = """
     NGC 2240 then NGC 2024
@@ -755,6 +786,38 @@ test "a listed spelling names its own line, and another needs just one object" w
 
     """
   expect_report("Field 7\nField 07\nNGC 891 | NGC 0891", log, expected)
+}
+
+test "padding neither adds a link to check nor takes one off" with scenarios {
+  log = """
+    2026-10-05 NGC 0999 not found
+    NGC 999 again, and NGC 9990
+    M003 1 hour before it set
+    I'm 003 on the list
+    """
+  expected = """
+    Entries (4)
+      2026-10-05  log:1  (no object)
+      2026-10-05  log:2  (no object)
+      2026-10-05  log:3  M31
+      2026-10-05  log:4  M3
+
+    Objects observed (2 of 2)
+      M31 (1 entry)
+        2026-10-05  log:3  M003 1 hour before it set
+      M3 (1 entry)
+        2026-10-05  log:4  I'm 003 on the list
+
+    Unknown designations (2)
+      NGC 0999  log:1, log:2
+      NGC 9990  log:2
+
+    Links to check (2)
+      log:3  "M003 1" was read as M31, not M3
+      log:4  "m 003" was read as M3
+
+    """
+  expect_report("M31\nM3", log, expected)
 }
 
 test "a padded link can start a list, whose digits are counted as they're written" with scenarios {

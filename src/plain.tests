@@ -49,17 +49,17 @@ pub const ordinary_words = "iso sqm nelm fov fwhm mag alt az ra dec pa ut utc gm
 pub type Rules {
   owners: Map<Text, Int>,
   unpadded_owners: Map<Text, List<Int>>,
-  spellings: List<Text>,
+  spellings: List<(Int, List<Char>)>,
   pub readonly prefixes: List<Text>,
 }
 
 pub fn Rules.new(objects: Names) -> Rules {
-  var owners = Map<Text, Int>(), spellings = List<Text>(), prefixes = List<Text>()
+  var owners = Map<Text, Int>(), spellings = List<(Int, List<Char>)>(), prefixes = List<Text>()
   var unpadded_owners = Map<Text, List<Int>>()
   for prefix in common_prefixes.words() { prefixes.push(prefix) }
   for object, names in objects {
     for name in names {
-      spellings.push(name)
+      spellings.push((object, name.char_list()))
       chars = key(name.char_list()).char_list()
       owners[written(chars)] = object
       _ = unpadded_owners.get_or_insert(unpadded(written(chars)), []).push_unique(object)
@@ -168,22 +168,24 @@ pub fn Rules.readings(self, text: [Char], start: Size) -> List<(Size, Int)> {
   readings
 }
 
-// The key of what comes before each space or hyphen that's between two digits.
+// For each space or hyphen that's between two digits, the unpadded key up to the second.
 fn splits(text: [Char]) -> List<Text> {
   var found = List<Text>()
   for at, c in text {
     if not is_gap(c) { continue }
     (before, after) = (key(text[..at]), key(text[at..]))
     if before.bytes.last() is some('0'..='9') and after.bytes.first() is some('0'..='9') {
-      found.push(before)
+      found.push(unpadded(before + after[..1]))
     }
   }
 
   found
 }
 
-fn Rules.is_spelled_oddly(self, link: [Char]) -> Bool {
-  listed = @spellings.map(name => name.char_list()).filter(name => key(name) == key(link))
+fn Rules.is_spelled_oddly(self, link: [Char], object: Int) -> Bool {
+  listed = @spellings
+    .filter(((owner, name)) => owner == object and unpadded(key(name)) == unpadded(key(link)))
+    .map(((_, name)) => name)
   if splits(link).any(split => listed.all(name => not splits(name).has(split))) { return true }
   link is ['a'..='z', ' ' | '\u{a0}', ..]
     and link[1..].first_where(c => c is not ' ' | '\u{a0}') is some('0'..='9')
@@ -239,7 +241,7 @@ pub fn Rules.link(self, text: [Char]) -> Outcome {
       .filter(((end, other)) => { other != object and text[end - 1].is_digit() })
 
     for (_, other) in rivals.reversed() { outcome.doubts.push((span, object, other)) }
-    if rivals.is_empty() and @is_spelled_oddly(text[span.start..span.end]) {
+    if rivals.is_empty() and @is_spelled_oddly(text[span.start..span.end], object) {
       outcome.doubts.push((span, object, none))
     }
   }
