@@ -1,3 +1,4 @@
+import random
 import ./catalog { InvalidCatalog, parse }
 import ./designation { characters, text_of }
 import ./plain
@@ -210,6 +211,68 @@ test "agrees with a plain search on every text of four pieces" {
   }
 
   for line in lines { expect_plain_links(linker, rules, line) }
+}
+
+// This catalog has a zero in each place where one can be, and designations that only padding parts.
+const zeroed: plain.Names = [
+  ["M0"],
+  ["M1", "m 001"],
+  ["M01"],
+  ["M010"],
+  ["M01 1"],
+  ["M1.1"],
+  ["M1.0"],
+  ["M01+01"],
+  ["M0 M"],
+  ["01 M"],
+  ["1 M 0"],
+  ["00"],
+  [".01"],
+]
+
+const zeroed_pieces: [Str] = ["M", "0", "1", " ", ".", "m", "-", "+"]
+
+test "agrees with a plain search on every short text of zeros and their neighbors" {
+  set_time_limit(120s)
+  linker = Linker(parse(plain.catalog_text(zeroed)))
+  rules = plain.Rules(zeroed)
+  var lines: List<Text> = [""]
+  for _ in 0..6 {
+    lines = lines.flat_map(line => zeroed_pieces[..5].map(piece => "{line}{piece}"))
+  }
+
+  for line in lines { expect_plain_links(linker, rules, line) }
+}
+
+test "agrees with a plain search on longer ones" (seed: u32) {
+  set_time_limit(120s)
+  linker = Linker(parse(plain.catalog_text(zeroed)))
+  rules = plain.Rules(zeroed)
+  var rng = random.new(seed)
+  for _ in 0..20 {
+    line = List.filled_by(rng.below(16), _ => {
+      zeroed_pieces[rng.below(if rng.below(2) == 0 { 4 } else { zeroed_pieces.size })]
+    })
+
+    expect_plain_links(linker, rules, line.join(""))
+  }
+}
+
+test "a number is linked to the object of that value, and no other" {
+  set_time_limit(120s)
+  width = each(1, 4)
+  linker = Linker(parse(List.filled_by(300, n => "NGC {n.zero_pad(width)}").join("\n")))
+  for n in 0..3100 {
+    text = characters("NGC {n.zero_pad(n % 7)}")
+    links = linker.link(text)
+    if n < 300 {
+      expect links.objects.map(object => Int(object)) == [n] and links.unknown.is_empty()
+    } else {
+      expect links.objects.is_empty() and links.unknown == [Span { start: 0, end: text.size }]
+    }
+
+    expect links.doubts.is_empty()
+  }
 }
 
 test "agrees with a plain search on what can follow a token" {

@@ -898,6 +898,7 @@ table Phrase  | text: Str {
   m31         | "M 31"
   m31_again   | "andromeda galaxy"
   ngc22       | "NGC22"
+  padded      | "NGC 0022"
   doubtful    | "M3 1 hour"
   split       | "NGC 52 72"
   contraction | "I'm 3 hours in"

@@ -88,6 +88,11 @@ test "it's taken as written if the catalog has only that reading" {
   expect read("M108/97", each("M108", "M108\nM197", "M108\nM97\nM197")) == ["M108 | M197"]
 }
 
+test "the catalog has a reading with any padding" {
+  expect read("M108/97", "M0108\nM097") == ["M108 | M97"]
+  expect read("M108/97", "M108\nM97\nM0197") == ["M108 | M197"]
+}
+
 test "a range stands for each number from its first to its last" {
   expect read(each("M6-8", "M6–8")) == ["M6 | M7 | M8"]
   expect read("M95, 99-101 and 102") == ["M95 | M99 | M100 | M101 | M102"]
@@ -135,6 +140,7 @@ const crowded: plain.Names = [
   ["M9"],
   ["M10", "M12"],
   ["M98"],
+  ["M0110"],
   ["M108"],
   ["M89"],
   ["9 a"],
@@ -144,7 +150,9 @@ const crowded: plain.Names = [
   ["8/10"],
 ]
 
-const starts: [Str] = ["M8", "m 9", "M10", "M108", "NGC 09", "M7", "Leo A 8", "Leo A 9 8", "Q 8"]
+const starts: [Str] = [
+  "M8", "m 9", "M10", "M108", "NGC 09", "M008", "M7", "Leo A 8", "Leo A 9 8", "Q 8",
+]
 
 const joiners: [Str] = [
   "/",
