@@ -1,7 +1,7 @@
 // The catalog: a line for each object, with its designations separated by | or by tabs.
 import unicode
 import ./designation { Key, characters, is_alphanumeric, is_blank, key_of }
-import ./padding { unpadded }
+import ./padding { has_opening_zero, unpadded }
 import ./spellings { Spellings }
 
 pub type ObjectId = index of Catalog.objects
@@ -15,7 +15,7 @@ pub type Catalog {
   pub readonly objects: List<Object>,
   pub readonly spellings: Spellings,
   owners: Map<Key, ObjectId>,
-  padded: Map<Key, Owners>,  // the owners of the keys that have padding, by what's left without it
+  padded: Map<Key, Owners>,  // the owners of the keys that may have padding, by unpadded key
 }
   claim every _, object in @owners { Int(object) < @objects.size }
 
@@ -200,9 +200,8 @@ fn Catalog.add_designation(edit self, spelling: [Char], object: ObjectId) {
   key = key_of(spelling)
   if key.is_empty() or not spelling.any(c => is_alphanumeric(c)) { fail Mistake.no_letter_or_digit }
   if @owners.get(key) is some(owner) and owner != object { fail Mistake.taken_by(@objects[owner]) }
-  short = unpadded(key)
-  if short != key {
-    edit owners = @padded.get_or_insert(short, :one(object))
+  if has_opening_zero(key) {
+    edit owners = @padded.get_or_insert(unpadded(key), :one(object))
     if owners != :one(object) { owners = :several }
   }
 

@@ -16,7 +16,8 @@ pub fn Linker.new(take catalog: Catalog) -> Linker {
   }
 
   keys = catalog.keys()
-  Linker { catalog, designations: PaddedSearch(keys), tokens: TokenFinder(keys) }
+  tokens = TokenFinder(keys)
+  Linker { catalog, designations: PaddedSearch(keys), tokens }
 }
 
 pub data Mention { span: Span, object: ObjectId }

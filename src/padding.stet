@@ -24,6 +24,16 @@ pub fn unpadded(key: [u8]) -> Key {
   short
 }
 
+// Whether any number starts with a zero. If none does, the key has no padding, and is its own
+// skeleton.
+pub fn has_opening_zero(key: [u8]) -> Bool {
+  for at, byte in key {
+    if byte == '0' and (at == 0 or not key[at - 1].is_digit()) { return true }
+  }
+
+  false
+}
+
 // A key without the zeros that start its numbers, whether or not they're padding. Which of them are
 // padding depends on where a designation starts and ends, so this is what a search can look for.
 // For each of its bytes, `places` has the position in the key.

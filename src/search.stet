@@ -2,7 +2,7 @@
 // padding.
 import extra/multi_search
 import ./designation { Key, Span, add_to_key, is_trimmed, key_part, plain_key }
-import ./padding { Skeleton }
+import ./padding { Skeleton, has_opening_zero }
 
 // The key of a whole text. For each byte of it, `origins` has the character that it came from.
 pub type KeyedText { key: Key, origins: List<Size>, pub readonly chars: ProofOnly<List<Char>> }
@@ -143,23 +143,29 @@ pub type PaddedSearch {
   pub readonly keys: ProofOnly<List<Key>>,
 }
 
-pub fn PaddedSearch.new(keys: [Key]) -> PaddedSearch {
-  claim if succeeds { result.keys == keys }
+// No key may be given twice.
+pub fn PaddedSearch.new(take keys: List<Key>) -> PaddedSearch {
+  claim if succeeds { result.keys == old keys }
 
-  var skeletons = Set<Key>(), most_leading_zeros: Size = 0, before_zero = Set<Key>()
+  spec given = keys
+  var shortened = Set<Key>(), most_leading_zeros: Size = 0, before_zero = Set<Key>()
   for key in keys {
+    if not has_opening_zero(key) { continue }
     most_leading_zeros = max(most_leading_zeros, key.skip(0, "0"))
     skeleton = Skeleton(key).bytes
     if skeleton.is_empty() { continue }
     if key.last() != skeleton.last() { before_zero.add(skeleton) }
-    skeletons.add(skeleton)
+    shortened.add(skeleton)
   }
 
+  // Most keys are their own skeletons, and needn't be copied.
+  keys.retain(key => not has_opening_zero(key) and not shortened.has(key))
+  keys.append(shortened.keys())
   PaddedSearch {
-    skeletons: KeySearch(skeletons.keys()),
+    skeletons: KeySearch(keys),
     most_leading_zeros,
     before_zero,
-    keys: proof_only(keys),
+    keys: proof_only(given),
   }
 }
 

@@ -101,7 +101,11 @@ type Word = List<Part> where 1 <= it.size <= 5
 
 test "every padding of every key is found once" (words: List<Word>, line: List<Part>) {
   keys = words.map(word => spelled(word))
-  expect_every_padding(PaddedSearch(keys.map(key => copy key.bytes)), keys, spelled(line))
+  expect_every_padding(
+    PaddedSearch(Set.of(keys).keys().map(key => copy key.bytes)),
+    keys,
+    spelled(line),
+  )
 }
 
 test "every padding of any short key is found in any short text" {

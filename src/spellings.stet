@@ -43,6 +43,7 @@ pub fn Spellings.is_unusual(self, link: [Char], object: ObjectId) -> Bool {
 // A split is a run of gaps between two digits. Its position is where the second one ends in the
 // unpadded key, which doesn't depend on how the rest of the designation is spelled.
 fn splits_in(spelling: [Char]) -> List<Size> {
+  if not has_gap_after_digit(spelling) { return [] }
   var splits = List<Size>(), key = List<u8>(), follows_digit = false
   for at, c in spelling {
     if is_gap(c) { continue }
@@ -53,6 +54,15 @@ fn splits_in(spelling: [Char]) -> List<Size> {
   }
 
   splits
+}
+
+// A quick test, which spares most spellings the work of making a key.
+fn has_gap_after_digit(spelling: [Char]) -> Bool {
+  for at in 1..spelling.size {
+    if unicode.is_digit(spelling[at - 1]) and is_gap(spelling[at]) { return true }
+  }
+
+  false
 }
 
 // One small letter, then spaces, and then a digit.
