@@ -1,7 +1,7 @@
 // The catalog: a line for each object, with its designations separated by | or by tabs.
 import unicode
 import ./designation { Key, characters, is_alphanumeric, is_blank, key_of }
-import ./padding { has_opening_zero, unpadded }
+import ./padding { has_opening_zero, plain_unpadded, unpadded, unpadding_is_final }
 import ./spellings { Spellings }
 
 pub type ObjectId = index of Catalog.objects
@@ -18,6 +18,29 @@ pub type Catalog {
   padded: Map<Key, Owners>,  // the owners of the keys that may have padding, by unpadded key
 }
   claim every _, object in @owners { Int(object) < @objects.size }
+  claim is_padding_index(@padded, @owners)
+
+// Each key that has padding is in the index, whose owners are those of keys that it stands for.
+spec fn is_padding_index(padded: Map<Key, Owners>, owners: Map<Key, ObjectId>) -> Bool {
+  (every key, object in owners {
+    plain_unpadded(key) == key
+      or (padded.get(plain_unpadded(key)) is some(found)
+        and (found is :several or found == :one(object)))
+  })
+    and every short, found in padded {
+      match found {
+        :one(object) => has_some_padding_of(short, object, owners)
+        :several => any a, first in owners {
+          plain_unpadded(a) == short
+            and any b, second in owners { plain_unpadded(b) == short and first != second }
+        }
+      }
+    }
+}
+
+spec fn has_some_padding_of(short: [u8], object: ObjectId, owners: Map<Key, ObjectId>) -> Bool {
+  any key, owner in owners { owner == object and plain_unpadded(key) == short }
+}
 
 pub type Mistake = no_letter_or_digit | taken_by(Object)
 pub data Problem { line_number: Int, spelling: Text, mistake: Mistake }
@@ -214,9 +237,35 @@ pub spec fn Catalog.owner(self, key: [u8]) -> Object? { @objects.get(Int(try @ow
 
 // A spelling that isn't listed names an object if ignoring its padding leaves just that one.
 pub fn Catalog.object_named(self, spelling: [Char]) -> ObjectId? {
+  // A spelling that's listed names its own line.
+  claim if @owner(key_of(spelling)) is some(listed) {
+    result is some(object) and @objects.get(Int(object)) == listed
+  }
+
+  // Only padding is ignored.
+  spec wanted = plain_unpadded(key_of(spelling))
+  claim if result is some(object) {
+    any listed: Key {
+      plain_unpadded(listed) == wanted
+        and @owner(listed) is some(found)
+        and @objects.get(Int(object)) == found
+    }
+  }
+
+  // Any other spelling names an object just if no other has it with some padding.
+  claim if not @owners.has(key_of(spelling)) {
+    every object: ObjectId {
+      (result == object)
+        == (has_some_padding_of(wanted, object, @owners) and every listed, owner in @owners {
+          if plain_unpadded(listed) == wanted { owner == object }
+        })
+    }
+  }
+
   key = key_of(spelling)
   if @owners.get(key) is some(listed) { return listed }
   short = unpadded(key)
+  proof unpadding_is_final(key)
   match (@owners.get(short), @padded.get(short)) {
     (some(object), none) | (none, some(:one(object))) => object
     (some(object), some(:one(other))) if object == other => object

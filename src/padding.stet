@@ -2,9 +2,36 @@
 // are already gone, since otherwise "NGC 2 024" would name another object than "NGC 2024" does.
 import ./designation { Key }
 
+spec fn ends_in_digit(key: [u8]) -> Bool { key.size > 0 and '0' <= key[key.size - 1] <= '9' }
+
+// A number that came next would be a new one, and neither the key's start nor decimals.
+spec fn can_pad_after(key: [u8]) -> Bool {
+  key.size > 0
+    and not ends_in_digit(key)
+    and not (key[key.size - 1] == '.' and ends_in_digit(key[..key.size - 1]))
+}
+
+spec fn has_spare_zero(key: [u8]) -> Bool {
+  key.size > 0 and key[key.size - 1] == '0' and can_pad_after(key[..key.size - 1])
+}
+
+pub spec fn plain_unpadded(key: [u8]) -> [u8] {
+  claim result.size <= key.size and result.last() == key.last()
+
+  last = key.last() else return []
+  before = plain_unpadded(key[..key.size - 1])
+  if ends_in_digit(key) and has_spare_zero(before) {
+    before[..before.size - 1] + [last]
+  } else {
+    before + [last]
+  }
+}
+
 // Whether the key's last number is a lone zero, which would be padding if a digit came next. It
 // wouldn't be at the start of the key, or after a digit and a point.
 fn ends_in_spare_zero(key: [u8]) -> Bool {
+  claim result == has_spare_zero(key)
+
   key is [.., _, '0'] and key is not [.., '0'..='9', '0'] | [.., '0'..='9', '.', '0']
 }
 
@@ -18,36 +45,150 @@ pub fn add_unpadded(edit key: Key, byte: u8) {
 }
 
 pub fn unpadded(key: [u8]) -> Key {
+  claim result == plain_unpadded(key)
+
   var short = List<u8>()
   short.reserve(key.size)
-  for byte in key { add_unpadded(edit short, byte) }
+  for done, byte in key {
+    invariant short == plain_unpadded(key[..done])
+
+    add_unpadded(edit short, byte)
+  }
+
   short
+}
+
+// A zero can be put at the start of a number, or taken from there, unless that's the start of the
+// key or comes after a digit and a point.
+pub proof fn padding_never_matters(before: [u8], digit: u8, rest: [u8]) {
+  require can_pad_after(before) and '0' <= digit <= '9'
+  claim plain_unpadded(before + ['0', digit] + rest) == plain_unpadded(before + [digit] + rest)
+
+  if rest.size > 0 {
+    padding_never_matters(before, digit, rest[..rest.size - 1])
+  } else {
+    prove can_pad_after(plain_unpadded(before))
+    prove plain_unpadded(before + ['0']) == plain_unpadded(before) + ['0']
+  }
+}
+
+// Nothing is left out but zeros that start a number, and never those that begin the key.
+pub proof fn only_padding_is_ignored(key: [u8]) {
+  claim skeleton_of(plain_unpadded(key)) == skeleton_of(key)
+  claim leading_zeros(plain_unpadded(key)) == leading_zeros(key)
+
+  if key.size > 0 { only_padding_is_ignored(key[..key.size - 1]) }
+}
+
+pub proof fn unpadding_is_final(key: [u8]) {
+  claim plain_unpadded(plain_unpadded(key)) == plain_unpadded(key)
+
+  if key.size > 0 { unpadding_is_final(key[..key.size - 1]) }
+}
+
+pub spec fn leading_zeros(key: [u8]) -> Int {
+  claim 0 <= result <= key.size and every at in 0..result { key[at] == '0' }
+  claim result == key.size or key[result] != '0'
+
+  last = key.last() else return 0
+  before = leading_zeros(key[..key.size - 1])
+  if before == key.size - 1 and last == '0' { key.size } else { before }
+}
+
+pub spec fn skeleton_of(key: [u8]) -> [u8] {
+  claim result.size <= key.size
+  claim ends_in_digit(key) or result.last() == key.last()
+
+  last = key.last() else return []
+  before = skeleton_of(key[..key.size - 1])
+  if last == '0' and not ends_in_digit(before) { before } else { before + [last] }
 }
 
 // Whether any number starts with a zero. If none does, the key has no padding, and is its own
 // skeleton.
 pub fn has_opening_zero(key: [u8]) -> Bool {
+  claim result or (plain_unpadded(key) == key and skeleton_of(key) == key)
+  claim result or leading_zeros(key) == 0
+
   for at, byte in key {
+    invariant plain_unpadded(key[..at]) == key[..at] and skeleton_of(key[..at]) == key[..at]
+    invariant not has_spare_zero(key[..at]) and (at == 0 or key[0] != '0')
+
     if byte == '0' and (at == 0 or not key[at - 1].is_digit()) { return true }
   }
 
   false
 }
 
+// Only zeros at the start of a text depend on what comes before it.
+proof fn skeletons_join(before: [u8], after: [u8]) {
+  require after.size > 0 and after[0] != '0'
+  claim skeleton_of(after).size > 0
+  claim skeleton_of(before + after) == skeleton_of(before) + skeleton_of(after)
+
+  if after.size > 1 { skeletons_join(before, after[..after.size - 1]) }
+}
+
+pub proof fn skeleton_skips_zeros(key: [u8]) {
+  claim skeleton_of(key) == skeleton_of(key[leading_zeros(key)..])
+
+  if key.size > 0 { skeleton_skips_zeros(key[..key.size - 1]) }
+}
+
 // A key without the zeros that start its numbers, whether or not they're padding. Which of them are
 // padding depends on where a designation starts and ends, so this is what a search can look for.
 // For each of its bytes, `places` has the position in the key.
-pub type Skeleton { pub readonly bytes: Key, pub readonly places: List<Size> }
+pub type Skeleton {
+  pub readonly bytes: Key,
+  pub readonly places: List<Size>,
+  pub readonly key: ProofOnly<Key>,
+}
+  claim @bytes == skeleton_of(@key) and @places.size == @bytes.size
+  claim every at in 0..=@key.size {
+    every byte, place in @places { (place < at) == (byte < skeleton_of(@key[..at]).size) }
+  }
 
 pub fn Skeleton.new(key: [u8]) -> Skeleton {
+  claim result.key == key
+
   var bytes = List<u8>(), places = List<Size>()
   bytes.reserve(key.size)
   places.reserve(key.size)
   for at, byte in key {
+    invariant bytes == skeleton_of(key[..at]) and places.size == bytes.size
+    invariant every end in 0..=at {
+      skeleton_of(key[..end]).size <= bytes.size
+        and every i, place in places { (place < end) == (i < skeleton_of(key[..end]).size) }
+    }
+
     if byte == '0' and bytes is not [.., '0'..='9'] { continue }
     bytes.push(byte)
     places.push(at)
   }
 
-  Skeleton { bytes, places }
+  Skeleton { bytes, places, key: proof_only(key) }
+}
+
+// Where the skeleton of a part of the key is in that of the whole.
+pub proof fn Skeleton.locate(self, from: Size, to: Size) {
+  require from < to <= @key.size and @key[from] != '0'
+
+  spec start = skeleton_of(@key[..from]).size
+  spec end = skeleton_of(@key[..to]).size
+  claim start < end <= @bytes.size and @bytes[start..end] == skeleton_of(@key[from..to])
+  claim @places[start] == from and @places[end - 1] < to
+  claim end == @places.size or @places[end] >= to
+  claim @places[end - 1] == to - 1 or @bytes[end - 1] != @key[to - 1]
+
+  skeletons_join(@key[..from], @key[from..to])
+  prove @key[..to] == @key[..from] + @key[from..to]
+  skeleton_grows(@key, to)
+  prove skeleton_of(@key[..from + 1]).size == start + 1
+}
+
+proof fn skeleton_grows(key: [u8], at: Size) {
+  require at <= key.size
+  claim skeleton_of(key).starts_with(skeleton_of(key[..at]))
+
+  if at < key.size { skeleton_grows(key[..key.size - 1], at) }
 }

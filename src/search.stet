@@ -2,7 +2,10 @@
 // padding.
 import extra/multi_search
 import ./designation { Key, Span, add_to_key, is_trimmed, key_part, plain_key }
-import ./padding { Skeleton, has_opening_zero }
+import ./padding {
+  Skeleton, has_opening_zero, leading_zeros, only_padding_is_ignored, plain_unpadded, skeleton_of,
+  skeleton_skips_zeros,
+}
 
 // The key of a whole text. For each byte of it, `origins` has the character that it came from.
 pub type KeyedText { key: Key, origins: List<Size>, pub readonly chars: ProofOnly<List<Char>> }
@@ -142,6 +145,9 @@ pub type PaddedSearch {
   before_zero: Set<Key>,  // the skeletons of the keys whose last number is 0
   pub readonly keys: ProofOnly<List<Key>>,
 }
+  claim every key in @keys {
+    is_admitted(key, @skeletons.keys, @most_leading_zeros, @before_zero)
+  }
 
 // No key may be given twice.
 pub fn PaddedSearch.new(take keys: List<Key>) -> PaddedSearch {
@@ -149,7 +155,12 @@ pub fn PaddedSearch.new(take keys: List<Key>) -> PaddedSearch {
 
   spec given = keys
   var shortened = Set<Key>(), most_leading_zeros: Size = 0, before_zero = Set<Key>()
-  for key in keys {
+  for done, key in keys {
+    invariant every each in keys[..done] {
+      not has_opening_zero(each)
+        or is_admitted(each, shortened.keys(), most_leading_zeros, before_zero)
+    }
+
     if not has_opening_zero(key) { continue }
     most_leading_zeros = max(most_leading_zeros, key.skip(0, "0"))
     skeleton = Skeleton(key).bytes
@@ -169,47 +180,218 @@ pub fn PaddedSearch.new(take keys: List<Key>) -> PaddedSearch {
   }
 }
 
+// All that the search asks of a key, none of which depends on its padding.
+spec fn PaddedSearch.admits(self, key: [u8]) -> Bool {
+  is_admitted(key, @skeletons.keys, @most_leading_zeros, @before_zero)
+}
+
+spec fn is_admitted(key: [u8], skeletons: [Key], most_zeros: Size, before_zero: Set<Key>) -> Bool {
+  skeleton = skeleton_of(key)
+  leading_zeros(key) <= most_zeros
+    and (skeleton.is_empty()
+      or (skeletons.has(skeleton) and (key.last() == skeleton.last() or before_zero.has(skeleton))))
+}
+
+// The span starts at `start`, or with no more zeros before that than a key begins with.
+spec fn PaddedSearch.leads_up_to(self, span: Span, start: Size, bytes: [u8]) -> Bool {
+  start - @most_leading_zeros <= span.start <= start <= bytes.size
+    and every at in span.start..start { bytes[at] == '0' }
+}
+
 // Adds a range of the bytes, and those that also take in zeros that a key could begin with.
 fn PaddedSearch.add_range(self, edit ranges: List<Span>, bytes: [u8], range: Span) {
+  claim every span in old ranges { ranges.has(span) }
+  claim every span: Span {
+    if span.end == range.end and @leads_up_to(span, range.start, bytes) { ranges.has(span) }
+  }
+
   ranges.push(range)
   for start in reverse max(range.start - @most_leading_zeros, 0)..range.start {
+    invariant every span in old ranges { ranges.has(span) }
+    invariant every span: Span {
+      if span.end == range.end and start <= span.start <= range.start { ranges.has(span) }
+    }
+
     if bytes[start] != '0' { return }
     ranges.push(Span { start, end: range.end })
   }
 }
 
-fn PaddedSearch.candidates(self, bytes: [u8]) -> List<Span> {
-  var ranges = List<Span>()
-  if @most_leading_zeros > 0 {
-    // A key that's all zeros has no skeleton.
-    for at, byte in bytes {
-      if byte == '0' {
-        @add_range(edit ranges, bytes, Span { start: at, end: at + 1 })
-      }
+// The ranges that could be a key that's all zeros, and so has no skeleton.
+fn PaddedSearch.zeros_in(self, bytes: [u8]) -> List<Span> {
+  claim every span: Span {
+    if @most_leading_zeros > 0 and span.start < span.end and @leads_up_to(span, span.end, bytes) {
+      result.has(span)
     }
   }
 
-  skeleton = Skeleton(bytes)
-  for found in @skeletons.occurrences(skeleton.bytes) {
-    range = Span { start: skeleton.places[found.start], end: skeleton.places[found.end - 1] + 1 }
-    @add_range(edit ranges, bytes, range)
-    zeros_end = skeleton.places.get(found.end) else bytes.size
-    if range.end < zeros_end and @before_zero.has(skeleton.bytes[found.start..found.end]) {
-      for at in range.end..zeros_end {
-        @add_range(edit ranges, bytes, Span { start: range.start, end: at + 1 })
-      }
+  var ranges = List<Span>()
+  if @most_leading_zeros == 0 { return ranges }
+  for at, byte in bytes {
+    invariant every span: Span {
+      if span.start < span.end <= at and @leads_up_to(span, span.end, bytes) { ranges.has(span) }
+    }
+
+    if byte == '0' {
+      @add_range(edit ranges, bytes, Span { start: at, end: at + 1 })
     }
   }
 
   ranges
 }
 
+// The span is what a range of the skeleton came from, with any zeros beside it that a key may have.
+spec fn PaddedSearch.is_around(self, span: Span, found: Span, skeleton: Skeleton) -> Bool {
+  found.start < found.end <= skeleton.places.size
+    and @leads_up_to(span, skeleton.places[found.start], skeleton.key)
+    and skeleton.places[found.end - 1]
+      < span.end
+      <= (skeleton.places.get(found.end) else skeleton.key.size)
+    and (span.end == skeleton.places[found.end - 1] + 1
+      or @before_zero.has(skeleton.bytes[found.start..found.end]))
+}
+
+fn PaddedSearch.add_around(
+  self,
+  edit ranges: List<Span>,
+  found: Span,
+  skeleton: Skeleton,
+  bytes: [u8],
+) {
+  proved require skeleton.key == bytes
+  claim every span in old ranges { ranges.has(span) }
+  claim every span: Span {
+    if @is_around(span, found, skeleton) { ranges.has(span) }
+  }
+
+  (start, end) = (skeleton.places[found.start], skeleton.places[found.end - 1] + 1)
+  @add_range(edit ranges, bytes, Span { start, end })
+  zeros_end = skeleton.places.get(found.end) else bytes.size
+  if end == zeros_end or not @before_zero.has(skeleton.bytes[found.start..found.end]) { return }
+  for at in end..zeros_end {
+    invariant every span in old ranges { ranges.has(span) }
+    invariant every span: Span {
+      if end <= span.end <= at and @leads_up_to(span, start, bytes) { ranges.has(span) }
+    }
+
+    @add_range(edit ranges, bytes, Span { start, end: at + 1 })
+  }
+}
+
+proof fn PaddedSearch.locate(self, span: Span, skeleton: Skeleton) {
+  spec key = skeleton.key[span.start..span.end]
+
+  require span.start < span.end <= skeleton.key.size and @admits(key)
+
+  claim (@most_leading_zeros > 0 and @leads_up_to(span, span.end, skeleton.key))
+    or any found: Span {
+      @is_around(span, found, skeleton)
+        and @skeletons.keys.has(skeleton.bytes[found.start..found.end])
+    }
+
+  spec from = span.start + leading_zeros(key)
+  if from < span.end {
+    skeleton_skips_zeros(key)
+    prove key[leading_zeros(key)..] == skeleton.key[from..span.end]
+    skeleton.locate(from, span.end)
+    spec found = Span {
+      start: skeleton_of(skeleton.key[..from]).size,
+      end: skeleton_of(skeleton.key[..span.end]).size,
+    }
+
+    prove @is_around(span, found, skeleton)
+  }
+}
+
+fn PaddedSearch.candidates(self, bytes: [u8]) -> List<Span> {
+  claim if @skeletons.is_complete_in(skeleton_of(bytes)) {
+    every span: Span {
+      if span.start < span.end <= bytes.size and @admits(bytes[span.start..span.end]) {
+        result.has(span)
+      }
+    }
+  }
+
+  var ranges = @zeros_in(bytes)
+  spec zeros = ranges
+  skeleton = Skeleton(bytes)
+  occurrences = @skeletons.occurrences(skeleton.bytes)
+  for done, found in occurrences {
+    invariant every span in zeros { ranges.has(span) }
+    invariant every each in occurrences[..done] {
+      every span: Span {
+        if @is_around(span, each, skeleton) { ranges.has(span) }
+      }
+    }
+
+    @add_around(edit ranges, found, skeleton, bytes)
+  }
+
+  prove every span: Span {
+    if @skeletons.is_complete_in(skeleton.bytes)
+        and span.start < span.end <= bytes.size
+        and @admits(bytes[span.start..span.end]) {
+      ranges.has(span)
+    }
+  } by {
+    @locate(span, skeleton)
+  }
+
+  ranges
+}
+
 pub spec fn PaddedSearch.misses_nothing_in(self, text: KeyedText) -> Bool {
-  @skeletons.is_complete_in(Skeleton(text.key).bytes)
+  @skeletons.is_complete_in(skeleton_of(text.key))
+}
+
+pub spec fn PaddedSearch.has_with_any_padding(self, key: [u8]) -> Bool {
+  any listed in @keys { plain_unpadded(listed) == plain_unpadded(key) }
+}
+
+proof fn PaddedSearch.admits_any_padding(self, key: [u8]) {
+  require @has_with_any_padding(key)
+  claim @admits(key)
+
+  only_padding_is_ignored(key)
+  prove every listed in @keys {
+    if plain_unpadded(listed) == plain_unpadded(key) { @admits(key) }
+  } by {
+    only_padding_is_ignored(listed)
+  }
 }
 
 // Returns every place where a key occurs with any padding, and some where only other zeros differ.
 // Each comes once, and those with one start are in order of their ends.
 pub fn PaddedSearch.find_all(self, text: KeyedText) -> List<Span> {
-  text.sources_of(@candidates(text.key))
+  claim every span in result { span.start < span.end <= text.chars.size }
+  claim if @misses_nothing_in(text) {
+    every span: Span {
+      if is_trimmed(text.chars, span)
+          and @has_with_any_padding(plain_key(text.chars[span.start..span.end])) {
+        result.has(span)
+      }
+    }
+  }
+
+  found = @candidates(text.key)
+  spans = text.sources_of(found)
+  prove every span: Span {
+    if @misses_nothing_in(text)
+        and is_trimmed(text.chars, span)
+        and @has_with_any_padding(plain_key(text.chars[span.start..span.end])) {
+      spans.has(span)
+    }
+  } by {
+    text.locate(span)
+    @admits_any_padding(plain_key(text.chars[span.start..span.end]))
+    spec range = Span {
+      start: plain_key(text.chars[..span.start]).size,
+      end: plain_key(text.chars[..span.end]).size,
+    }
+
+    prove found.has(range)
+    prove text.source_of(range) == span
+  }
+
+  spans
 }
