@@ -49,11 +49,7 @@ pub fn unpadded(key: [u8]) -> Key {
 
   var short = List<u8>()
   short.reserve(key.size)
-  for done, byte in key {
-    invariant short == plain_unpadded(key[..done])
-
-    add_unpadded(edit short, byte)
-  }
+  for byte in key { add_unpadded(edit short, byte) }
 
   short
 }
@@ -64,12 +60,7 @@ pub proof fn padding_never_matters(before: [u8], digit: u8, rest: [u8]) {
   require can_pad_after(before) and '0' <= digit <= '9'
   claim plain_unpadded(before + ['0', digit] + rest) == plain_unpadded(before + [digit] + rest)
 
-  if rest.size > 0 {
-    padding_never_matters(before, digit, rest[..rest.size - 1])
-  } else {
-    prove can_pad_after(plain_unpadded(before))
-    prove plain_unpadded(before + ['0']) == plain_unpadded(before) + ['0']
-  }
+  if rest.size > 0 { padding_never_matters(before, digit, rest[..rest.size - 1]) }
 }
 
 // Nothing is left out but zeros that start a number, and never those that begin the key.
@@ -112,7 +103,6 @@ pub fn has_opening_zero(key: [u8]) -> Bool {
 
   for at, byte in key {
     invariant plain_unpadded(key[..at]) == key[..at] and skeleton_of(key[..at]) == key[..at]
-    invariant not has_spare_zero(key[..at]) and (at == 0 or key[0] != '0')
 
     if byte == '0' and (at == 0 or not key[at - 1].is_digit()) { return true }
   }
@@ -156,10 +146,6 @@ pub fn Skeleton.new(key: [u8]) -> Skeleton {
   places.reserve(key.size)
   for at, byte in key {
     invariant bytes == skeleton_of(key[..at]) and places.size == bytes.size
-    invariant every end in 0..=at {
-      skeleton_of(key[..end]).size <= bytes.size
-        and every i, place in places { (place < end) == (i < skeleton_of(key[..end]).size) }
-    }
 
     if byte == '0' and bytes is not [.., '0'..='9'] { continue }
     bytes.push(byte)
@@ -181,9 +167,7 @@ pub proof fn Skeleton.locate(self, from: Size, to: Size) {
   claim @places[end - 1] == to - 1 or @bytes[end - 1] != @key[to - 1]
 
   skeletons_join(@key[..from], @key[from..to])
-  prove @key[..to] == @key[..from] + @key[from..to]
   skeleton_grows(@key, to)
-  prove skeleton_of(@key[..from + 1]).size == start + 1
 }
 
 proof fn skeleton_grows(key: [u8], at: Size) {

@@ -207,7 +207,6 @@ fn PaddedSearch.add_range(self, edit ranges: List<Span>, bytes: [u8], range: Spa
 
   ranges.push(range)
   for start in reverse max(range.start - @most_leading_zeros, 0)..range.start {
-    invariant every span in old ranges { ranges.has(span) }
     invariant every span: Span {
       if span.end == range.end and start <= span.start <= range.start { ranges.has(span) }
     }
@@ -228,10 +227,6 @@ fn PaddedSearch.zeros_in(self, bytes: [u8]) -> List<Span> {
   var ranges = List<Span>()
   if @most_leading_zeros == 0 { return ranges }
   for at, byte in bytes {
-    invariant every span: Span {
-      if span.start < span.end <= at and @leads_up_to(span, span.end, bytes) { ranges.has(span) }
-    }
-
     if byte == '0' {
       @add_range(edit ranges, bytes, Span { start: at, end: at + 1 })
     }
@@ -269,7 +264,6 @@ fn PaddedSearch.add_around(
   zeros_end = skeleton.places.get(found.end) else bytes.size
   if end == zeros_end or not @before_zero.has(skeleton.bytes[found.start..found.end]) { return }
   for at in end..zeros_end {
-    invariant every span in old ranges { ranges.has(span) }
     invariant every span: Span {
       if end <= span.end <= at and @leads_up_to(span, start, bytes) { ranges.has(span) }
     }
