@@ -23,7 +23,6 @@
 11. A spelling that the catalog lists, zeros and all, names its own line. Padding never gets a catalog
     refused.
 12. Only padding is ignored: "NGC 2240" and "NGC 2024" never link NGC 224.
-13. Padding alone never puts a link under "Links to check", or takes one off.
 
 ## Other rules
 - Of matches that overlap, the leftmost and then the longest wins, so "Orion Nebula" doesn't also link
@@ -43,8 +42,6 @@
 - A link's spaces and hyphens are compared with the catalog's place by place, so "Sh2-15 5" is listed to
   check against "Sh2-155". Only that line's spellings of that designation count, with any padding, and
   not the object's others. An invisible character counts as a space there.
-- A space or a hyphen after a padding zero is still between two digits, so "M0 3" is M3 and is listed to
-  check.
 - Padding isn't ignored within a token's prefix, when deciding what looks like a designation.
 - Letters and digits are those of any script. Accents matter, but not how they're encoded, and ’ is '.
   The Turkish ı and İ aren't cases of i. An accent or a vowel sign is part of its word, so it's no

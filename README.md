@@ -1,8 +1,8 @@
 # crossid
 
 Links the entries of observing logs to the objects of a catalog, however their designations are
-spaced, hyphenated or capitalized. It prints each entry's objects, each object's history, and the
-tokens that look like designations but aren't in the catalog.
+spaced, hyphenated, capitalized or padded with zeros. It prints each entry's objects, each object's
+history, and the tokens that look like designations but aren't in the catalog.
 
     stet build
     tmp/main example/catalog.txt example/autumn.log
@@ -38,8 +38,8 @@ can't be used, and with 3 if the report couldn't be written.
 Both are UTF-8 text.
 
 - **The catalog** has an object on each line, with its designations separated by `|` or tabs. The
-  report uses the first. A line that starts with `#` is a comment. `M31` already covers `M 31` and
-  `m-31`, but `Messier 31` and `NGC 0224` are variants that you have to list.
+  report uses the first. A line that starts with `#` is a comment. `M31` already covers `M 31`,
+  `m-31` and `M031`, but `Messier 31` and `NGC 224` are variants that you have to list.
 - **A log** has an entry on each line. A line may start with a date, which holds until the next date in
   that file.
 
@@ -64,6 +64,30 @@ linked if it's in the catalog, but is never listed as unknown.
 If spaces and then five or more digits follow an unknown token, it takes in that one further number
 (`Gaia DR3 123456789`), unless a link has those digits. A linked designation takes in nothing, so
 `M31 213045` is just M31.
+
+## Padding
+Zeros at the start of a number don't matter, in the log or in the catalog. So `NGC 0891` links NGC 891,
+`M31` links a catalog's M031, and `PK 064+05.1` links PK 64+5.1. A number is a run of the digits 0 to 9, and
+one that's all zeros is 0. No other zero is ignored, so `NGC 2240` and `NGC 2024` never link NGC 224.
+
+- **Such zeros still count** after a digit and a point (`KOI-701.03` isn't KOI-701.3), and in a number that
+  begins the designation (`22:07 Iris Nebula` doesn't link 7 Iris).
+- **A spelling that the catalog lists,** zeros and all, names its own line, so `Field 7` and `Field 07` can
+  be different objects. Any other is linked if ignoring the padding leaves just one object. If it leaves
+  several, as `Field 007` does there, it's treated as one that the catalog lacks.
+- **A padded link is like any other,** with or without `--no-shorthand`. It can start a list, whose numbers
+  are looked up in the same way. Padding alone never puts a link under "Links to check", or takes one off.
+- **The report** quotes the log as it's written, and names each object as the catalog does. Unknown
+  designations that differ only in padding are listed as one, under the first spelling.
+
+These rules have limits:
+- **A space or a hyphen between digits doesn't start a new number,** since those never change which object
+  is named. So `NGC 2 024` is NGC 2024, and `M0 31` is M31, with a line under "Links to check". But it also
+  means that `Sh2-0155` isn't Sh2-155, and `PK 064-05.1` isn't PK 64-5.1. List such spellings as variants.
+- Shorthand counts digits as they're written, so `M081/82` has M82 but `M081, 82` has no list.
+- A spelling that leaves several objects isn't one for a link to run on past, either. So in that catalog,
+  with `Field 7a` as well, `Field 7 a` is listed to check and `Field 007 a` isn't.
+- The zeros of other scripts aren't padding.
 
 ## Shorthand
 `M81/82`, `NGC 7331, 7335 and 7337` and `M36-38` name several objects each. **These rules are guesses,** so
@@ -136,6 +160,10 @@ are in the order that its links start.
 - Adding or removing a space or a `-`, or changing the case of A to Z, never changes which catalog
   designation a spelling is. Other scripts, spaces and hyphens are only tested, and so are the
   composing of accents, which comes first, and that no other character is ignored.
+- A spelling that the catalog lists names its own line. Any other names an object just if ignoring the
+  padding leaves that one and no other. Padding a number never changes what's left, and nothing is ignored
+  but zeros that start a number, and never those that begin the designation. It's only tested that the
+  zeros of decimals count, and that a number that's all zeros keeps one.
 
 **An entry**
 - Each line of a log that has more than a year-first date and its marks is an entry, and its text is all
@@ -143,11 +171,11 @@ are in the order that its links start.
   or above it, or none if that has its year last, and a log in UTF-8 is refused just for a year-first
   date that doesn't exist. It's only tested which day a date is read as, which end its year is at, just
   where it ends, and that nothing else is taken for a date.
-- It's linked to an object only where its text has one of that object's designations, with no letter or
+- It's linked to an object only where its text has a spelling that names that object, with no letter or
   digit on either side, or by a list that the report shows. It lists each such object once, and no other.
-- Each designation that's written with no letter or digit on either side is linked, unless it overlaps a
-  link that starts further left, or a longer one that starts with it. No link is just the start of a
-  longer designation.†
+- Each spelling that names an object, padded or not, and has no letter or digit on either side is linked,
+  unless it overlaps a link that starts further left, or a longer one that starts with it. No link is just
+  the start of a longer one of those.†
 - Each number is inside a link, an unknown token or a token that was read as a list, if it follows a
   known prefix, or any other word that counts as one above.† No unknown token is in the catalog. It's
   only tested that a mistyped prefix counts, which part of a designation is its prefix, just where a
@@ -181,7 +209,11 @@ are checked at run time, and the proofs say nothing of a run that stops there or
 
 ## Size
 Everything is held in memory. 100,000 entries against 50,000 objects take about a second and 130 MB, and
-a million against a million take about ten seconds and 2 GB, or 2.3 GB if each has a short list.
+a million against a million take about ten seconds and 2 GB, or 2.3 GB if each has a short list. If every
+number in the catalog is padded, it's about a fifth slower and takes a tenth more memory.
 
 Long ids take far more. 100,000 objects that each have a Gaia and a 2MASS id take 800 MB, and 500,000
 take nearly 4 GB. A catalog whose search tables would take over 4 GB is refused.
+
+A designation whose last number is 0 has a reading for each spaced zero after it, as in `Field 0 0 0`. The
+time grows with the square of their number, and is three seconds for 20,000 in a row.
