@@ -154,30 +154,34 @@ are in the order that its links start.
 
 ## What's proved
 **The catalog**
-- Each designation names the object of its own line, and nothing else names one. A catalog is refused
-  as invalid just when a designation is on two lines, or has no visible letter or digit. Splitting a
-  line into designations, and the messages, are only tested.
+- Each designation that it lists names the object of its own line. A catalog is refused as invalid just
+  when a designation is on two lines, or has no visible letter or digit. Splitting a line into
+  designations, and the messages, are only tested.
 - Adding or removing a space or a `-`, or changing the case of A to Z, never changes which catalog
   designation a spelling is. Other scripts, spaces and hyphens are only tested, and so are the
   composing of accents, which comes first, and that no other character is ignored.
-- A spelling that the catalog lists names its own line. Any other names an object just if ignoring the
-  padding leaves that one and no other. Padding a number never changes what's left, and nothing is ignored
-  but zeros that start a number, and never those that begin the designation. It's only tested that the
-  zeros of decimals count, and that a number that's all zeros keeps one.
+- A spelling that isn't listed names an object just if ignoring padding leaves that one and no other.
+- Zeros that pad a number are ignored. Zeros later in a number, or at the start of the designation, always
+  count. It's only tested that the zeros of decimals count, and that a number that's all zeros keeps one.
+
+In these proofs, digits with only spaces or hyphens between them are one number. So an id that has several
+numbers can name the wrong object: `BD+16` names a catalog's BD+00 16, and `PK 001-06.1` names PK 10-6.1 and
+not PK 1-6.1.
 
 **An entry**
 - Each line of a log that has more than a year-first date and its marks is an entry, and its text is all
-  the rest of that line. No date in the shapes above is passed over. An entry gets the nearest date at
-  or above it, or none if that has its year last, and a log in UTF-8 is refused just for a year-first
-  date that doesn't exist. It's only tested which day a date is read as, which end its year is at, just
-  where it ends, and that nothing else is taken for a date.
-- It's linked to an object only where its text has a spelling that names that object, with no letter or
-  digit on either side, or by a list that the report shows. It lists each such object once, and no other.
+  the rest of that line.
+- No date in the shapes under "Which dates are read" is passed over. An entry gets the nearest date at or
+  above it, or none if that has its year last. A log in UTF-8 is refused just for a year-first date that
+  doesn't exist. It's only tested which day a date is read as, which end its year is at, just where it
+  ends, and that nothing else is taken for a date.
+- An entry is linked to an object only where its text has a spelling that names that object, with no letter
+  or digit on either side, or by a list that the report shows. It lists each linked object once, and no other.
 - Each spelling that names an object, padded or not, and has no letter or digit on either side is linked,
   unless it overlaps a link that starts further left, or a longer one that starts with it. No link is just
   the start of a longer one of those.†
-- Each number is inside a link, an unknown token or a token that was read as a list, if it follows a
-  known prefix, or any other word that counts as one above.† No unknown token is in the catalog. It's
+- A number that follows a prefix (see "What looks like a designation") is never passed over: it's in a
+  link, an unknown token or a token that was read as a list.† No unknown token is in the catalog. It's
   only tested that a mistyped prefix counts, which part of a designation is its prefix, just where a
   token starts and ends, when it takes in a further number, and that nothing else is called unknown.
 - Shorthand takes away no link, and doesn't change the links to check. Each designation that a list was
@@ -188,22 +192,26 @@ are in the order that its links start.
   only tested: that a list is found at all, where it ends, which numbers it stands for and in what order,
   and that a token within it stops being unknown.
 
-† These hold if extra/multi_search reports every place where a string occurs. The library doesn't
-prove that of its overlapping search, so it's tested here, against trying every place.
+† These hold if the search reports every place where a string occurs. That isn't proved of
+extra/multi_search, or of the lines that call it, so it's tested here, against trying every place.
 
 **The report**
-- It lists every entry of every log, with all of its objects. They're in order of date, and sorting
-  them loses none, repeats none, and keeps the order of those that have one date.
+- It lists every entry of every log, with all of its objects. The entries are in order of date, and
+  sorting them loses none, repeats none, and keeps the order of those that share a date. The line for an
+  entry with no object is only tested.
 - An object's history has every entry that's linked to it, with its whole text, once and in that
   order, and no other.
-- Each unknown token is listed once, with every entry that has it, once, and no other.
-- Each link that was chosen to be checked is listed. Choosing them is only tested.
+- Each unknown token is listed once, with every entry that has it, once, and no other. It's only tested
+  that different tokens are never merged into one.
+- Each link that was chosen to be checked is listed. Choosing them, and what their lines say, are only
+  tested.
 - Each list that was read is quoted, with a name for each of its numbers.
-- Those claims are about the bytes that go to standard output, when writing them succeeds. How a date,
-  a place, an object's name or a heading is worded is only tested.
 
-Reading the files and their line endings, joining the logs in the order given, and the exit codes are
-only tested. The tests compare the tokens, the links, the lists and the whole report with a slow, plain
+Those claims are about the bytes that go to standard output, when writing them succeeds. It's only tested
+that each date, file and line, object's name and heading is printed correctly.
+
+Reading the files and their line endings, joining the logs once each in the order given, and the exit codes
+are only tested. The tests compare the tokens, the links, the lists and the whole report with a slow, plain
 version (src/plain.tests), on generated logs. Indexes and arithmetic that the compiler doesn't prove safe
 are checked at run time, and the proofs say nothing of a run that stops there or runs out of memory.
 
