@@ -57,3 +57,54 @@ I saw each of these. They follow the written rules, but could hurt a keeper. Wor
    exits with 0.
 7. **Many prefixes that start alike are slow.** 100,000 objects such as `Survey field qwerty 1`, and 20,000
    entries such as `surveyfieldasdfgh 3`, take 90 s. I know of no real catalog like that.
+
+## 2027-01-07, at 56fee2b (a second look at the same code)
+The two bugs above are still open, and aren't repeated here.
+
+### What I tried
+- 120,000 generated entries, 17,000 of them with lists, against a separate model of README.md's rules for
+  links, shorthand and links to check. The catalogs had 1 to 600 lines, some in Cyrillic or Chinese. I also
+  shuffled the catalog, joined entries with `;`, used other spaces and hyphens, and turned shorthand off:
+  no difference that the rules don't give.
+- By hand: observers' prose against all the Messier, NGC and IC numbers; comets and asteroids; subscripts,
+  superscripts and full-width digits; other line breaks, and odd dates.
+- Options, odd file names, pipes, a link, closed input and output, a file cut short, joined catalogs, and a
+  report given back as a log: nothing wrong.
+- 20,000 logs with a million entries, out of date order (2 s), 1.3 million asteroids (8 s), and 1.5 million
+  objects with long ids (14 s, 5 GB).
+
+### Bug
+**A designation is found inside a longer one whose number is in subscript digits.** That's how asteroids'
+provisional designations are printed, as in 2004 MN₄.
+
+| Catalog lines | Log | Right answer | What the program did |
+|-|-|-|-|
+| `2004 MN`, `2004 MN4` | `2004 MN₄` | Not 2004 MN, which is another asteroid. Either 2004 MN4, or an unknown token | Links 2004 MN |
+| `2012 DA₁`, `2012 DA₁₄` | `2012 DA₁₅` | No object, and an unknown token, as when all three have plain digits | Links 2012 DA₁ |
+
+In both, the report has no unknown designation and no link to check. SPEC.md says that a match counts only
+with no letter or digit on either side, so that M3 is never found inside M31. Neither README.md nor NOTES.md
+says that a subscript isn't a digit. A superscript is treated alike, but there an owner could want it, since
+`M3¹` may be M3 with a footnote.
+
+### For the owner to decide
+I saw each of these. They follow the written rules, but could hurt a keeper. Worst first:
+
+1. **A link that lacks the catalog's hyphen between digits isn't listed to check,** though one that adds a
+   hyphen is. `Sh 29` and `Sh 264`, the short forms of Sh2-29 and Sh2-264, link Sh2-9 and Sh2-64. In a
+   catalog that has Minkowski's `M 2-9` but not Messier 29, `M29` links M 2-9.
+2. **Part of a comet's or an asteroid's designation can link a deep-sky object.** `C/2016 M1 (PANSTARRS)`
+   links M1, and only `C/2016` is listed as unknown. `2000 CR105` links Cr 105, with no warning at all.
+3. **A name's last letter can join the next word, with no warning.** With `Cen A` and `A 30` in the catalog,
+   `Cen A 30 minutes` links both, and `Sirius B 10 arcsec` links B 10 in the same way. `Leo I - I think`
+   links Leo II and not Leo I. `NGC 3,372` links NGC 3, also with no warning.
+4. **More mentions are neither linked nor listed:** `NGCs 869 and 884`, `N.G.C. 224`, `NGC no. 224`,
+   `**NGC** 224`, and `NGC 224` where a wrapped line breaks after `NGC`. `NGC 7317, 7318A, 7319 and 7320`
+   has only its first object, and `M36–M38` lacks M37.
+5. **Shorthand prefers the completed number whenever the catalog has it,** and a full NGC nearly always does.
+   So `NGC 5128/253` links NGC 5253 and not NGC 253. `Sh2-155/2-157` links all of Sh2-152 to Sh2-157. The
+   report shows how each was read.
+6. **A form feed, a vertical tab or U+2028 doesn't end an entry.** Word processors write those for page and
+   line breaks. A date after one is passed over, so its night is filed under the date above.
+7. **The largest catalog depends on its alphabet.** 500,000 objects with long ids are accepted, but are
+   refused as needing over 4 GB once 17 lines of Latin, Greek, Cyrillic and Chinese names are added.
