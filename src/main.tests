@@ -224,6 +224,54 @@ test "a heading's date is refused if it doesn't exist" with scenarios {
   })
 }
 
+test "a date can be in quotes, a table's row or any bullet" with scenarios {
+  log = """
+    2026-09-13 M31 first
+    "2026-09-14",M31
+    | 2026-09-15 | M31 |
+    • 2026-09-20 M31
+    > “2026/9/21”
+    M3 low
+    since 2026-09-01 M3 has sunk
+    "22/09/2026",M3
+    M31 again
+    """
+  expected = """
+    Entries (8)
+      undated     log:8  M3
+      undated     log:9  M31
+      2026-09-13  log:1  M31
+      2026-09-14  log:2  M31
+      2026-09-15  log:3  M31
+      2026-09-20  log:4  M31
+      2026-09-21  log:6  M3
+      2026-09-21  log:7  M3
+
+    Objects observed (2 of 2)
+      M31 (5 entries)
+        undated     log:9  M31 again
+        2026-09-13  log:1  M31 first
+        2026-09-14  log:2  M31
+        2026-09-15  log:3  | M31 |
+        2026-09-20  log:4  M31
+      M3 (3 entries)
+        undated     log:8  "22/09/2026",M3
+        2026-09-21  log:6  M3 low
+        2026-09-21  log:7  since 2026-09-01 M3 has sunk
+
+    Unknown designations (0)
+
+    """
+  expect_report("M31\nM3", log, expected)
+}
+
+test "a quoted date is refused if it doesn't exist" with scenarios {
+  with_tool(() => {
+    expect run_command("sky -", input: "2026-09-13 M31\n\"2026-09-31\",M31")
+      == refusal("stdin:2: 2026-09-31 isn't a date")
+  })
+}
+
 test "a link is listed to check if the catalog doesn't space or capitalize it that way"
     with scenarios {
   log = """
