@@ -1,7 +1,7 @@
 // An observing log: an entry on each line. A date at the start of a line holds until the next one.
 import time
 import unicode
-import ./designation { is_blank, is_hyphen, is_in_word, text_of }
+import ./designation { is_alphanumeric, is_blank, is_hyphen, is_in_word, text_of }
 
 // The text leaves out the date, whose digits could be taken for part of a designation, unless the
 // date runs into a word or has its year last.
@@ -84,9 +84,7 @@ spec fn date_after(lines: [Str], count: Int) -> time.Date? {
 // The line has a date from `start` to `end`, whose numbers are joined at `first` and `second`.
 spec fn has_date(line: [Char], start: Size, first: Size, second: Size, end: Size) -> Bool {
   start < first < second < end <= line.size
-    and (every at in 0..start {
-      is_blank(line[at]) or is_hyphen(line[at]) or line[at] is '#' | '*' | '[' | '('
-    })
+    and (every at in 0..start { is_blank(line[at]) or not is_alphanumeric(line[at]) })
     and (every at in start..end { at == first or at == second or line[at] is '0'..='9' })
     and ((is_hyphen(line[first]) and is_hyphen(line[second]))
       or (line[first] is '/' | '.' and line[second] == line[first]))

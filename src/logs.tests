@@ -89,12 +89,23 @@ table Opening | text: Str {
   star        | "*"
   bracket     | "["
   parenthesis | "("
+  quote       | "\""
+  curly_quote | "“"
+  bar         | "|"
+  bullet      | "•"
+  dot         | "."
+  slash       | "/"
+  emoji       | "🔭"
 }
 
 table Closing | text: Str {
   star        | "*"
   bracket     | "]"
   parenthesis | ")"
+  quote       | "\""
+  apostrophe  | "'"
+  curly_quote | "”"
+  curly_mark  | "’"
 }
 
 table Hyphen | text: Str {
@@ -143,6 +154,17 @@ test "nothing below a date is filed under an earlier one" (
   entries = parse("log", "2026-09-12\n{line}\nM1")
   expected: time.Date? = if is_year_last { none } else { date.day }
   expect entries.size > 0 and entries.all(entry => entry.date == expected)
+}
+
+test "a date counts after any character but a letter or a digit" {
+  set_time_limit(120s)
+  for code in 0..0x2_0000 {
+    c = Char.of(u32(code)) else continue
+    if c == '\n' { continue }
+    is_mark = unicode.is_default_ignorable(c) or not (unicode.is_letter(c) or unicode.is_digit(c))
+    expected = if is_mark { "2|2026-09-13|M1" } else { "2|2026-09-12|{c} 2026-09-13 M1" }
+    expect (c, summary("2026-09-12\n{c} 2026-09-13 M1")) == (c, [expected])
+  }
 }
 
 test "a line that shows only a date, or nothing, isn't an entry" (date: WrittenDate) {
