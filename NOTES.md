@@ -16,8 +16,8 @@
    shorthand stands for is linked or reported as unknown. Nothing that's in the catalog is called unknown.
 6. An object's history has every entry that's linked to it, once, and no other.
 7. The report has every entry, link, unknown token and shorthand list.
-8. No entry at or below a date in one of README.md's shapes, year first or year last, is filed under a
-   date from further up the log.
+8. No entry at or below a line that starts with a date in one of README.md's shapes, year first or year
+   last, after any characters but letters and digits, is filed under a date from further up the log.
 9. A warning never changes which objects an entry is linked to.
 10. Shorthand only adds: every link that's made without it is still made.
 11. A spelling that the catalog lists, zeros and all, names its own line. Padding never gets a catalog

@@ -47,12 +47,14 @@ Both are UTF-8 text.
 - A date is a four-digit year, and then a month and a day of one or two digits each, joined by two
   hyphens, two `/` or two `.`, as in `2026-09-13`, `2026/9/13` or `2026.09.13`. It's printed as
   YYYY-MM-DD, and the log is refused if it doesn't exist.
-- It may follow any run of spaces, hyphens, `#`, `*`, `[` and `(`, as in `# 2026-09-13` or
-  `**2026-09-13**`. That run is left out of the entry's text along with the date, and so is any run of
-  `]`, `)` and `*` that touches its end.
+- It may follow any run of characters that are neither letters nor digits, as in `# 2026-09-13`,
+  `"2026-09-13",M31` or `| 2026-09-13 | M31 |`. That run is left out of the entry's text along with the
+  date, and so is any run of `]`, `)`, `*`, `"`, `'`, `”` and `’` that touches its end. Other marks stay, so
+  that last entry's text is `| M31 |`.
 - With the year last, as in `03/04/2026`, nobody can tell the day from the month. Such a date isn't read
   or checked, and its line stays whole. That line and those below it are undated until the next date.
-- Any other form, such as `13 Sep 2026`, is plain text, so its entries keep the date above.
+- Any other form, such as `13 Sep 2026`, is plain text, so its entries keep the date above. So is a date
+  after a word or a number, as in `since 2026-09-01`, `1. 2026-09-13` or a table's second column.
 
 ## What looks like a designation
 A prefix and then a number. The prefix can be one that your catalog uses or a common one (NGC, Abell,

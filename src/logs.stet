@@ -104,12 +104,12 @@ fn split_line(line: Str) -> (LineDate?, Text) {
   claim if result.0 is not some(:year_first(_)) { cut == 0 }
   claim every at in 0..cut {
     if at < opening {
-      is_blank(whole[at]) or is_hyphen(whole[at]) or whole[at] is '#' | '*' | '[' | '('
+      is_blank(whole[at]) or not is_alphanumeric(whole[at])
     } else if at < date_end {
       at < opening + 10 and (whole[at] is '0'..='9' | '/' | '.' or is_hyphen(whole[at]))
     } else {
       is_blank(whole[at])
-        or whole[at] is ']' | ')' | '*' | ',' | ';' | ':'
+        or whole[at] is ']' | ')' | '*' | '"' | '\'' | '”' | '’' | ',' | ';' | ':'
         or (at == date_end and whole[at] == 'T')
     }
   }
@@ -122,13 +122,18 @@ fn split_line(line: Str) -> (LineDate?, Text) {
   chars = unicode.trim(line).char_list()
   shown = skip_while(chars, c => is_blank(c))
   dated = skip_while(shown, c => can_open_date(c))
+  prove every start: Size, first: Size, second: Size, end: Size {
+    if has_date(shown, start, first, second, end) { start == shown.size - dated.size }
+  }
+
   (date, size) = date_at_start(dated) else return (none, text_of(shown))
   text = if date is :year_last { shown } else { text_after_date(dated[size..]) else shown }
   (date, text_of(text))
 }
 
-// A date can be in a heading, a bullet or brackets.
-fn can_open_date(c: Char) -> Bool { is_blank(c) or is_hyphen(c) or c is '#' | '*' | '[' | '(' }
+// A date can be in a heading, a bullet, a table or quotes. A few letters are invisible, and those
+// don't hide it.
+fn can_open_date(c: Char) -> Bool { is_blank(c) or not is_alphanumeric(c) }
 
 // If the text starts with what's shaped like a date, returns that and its length.
 fn date_at_start(text: [Char]) -> (LineDate, Size)? {
@@ -169,13 +174,14 @@ fn text_after_date(rest: [Char]) -> [Char]? {
 
   // Cutting between two letters or digits would make a boundary that the line doesn't have.
   if rest.first() is some(next) and is_in_word(next) { return none }
-  closed = skip_while(rest, c => c is ']' | ')' | '*')
+  closed = skip_while(rest, c => c is ']' | ')' | '*' | '"' | '\'' | '”' | '’')
   skip_while(closed, c => is_blank(c) or c is ',' | ';' | ':')
 }
 
 fn skip_while(chars: [Char], is_skipped: fn(Char) -> Bool) -> [Char] {
   claim result.size <= chars.size and result == chars[chars.size - result.size..]
   claim every at in 0..chars.size - result.size { is_skipped(chars[at]) }
+  claim result.is_empty() or not is_skipped(chars[chars.size - result.size])
 
   start = chars.find_where(c => not is_skipped(c)) else chars.size
   chars[start..]

@@ -32,7 +32,7 @@ test "what isn't shaped like a date is text" {
     "03/04/20261",
     "03/04.2026",
     "13 Sep 2026",
-    "> 2026-09-12",
+    "> on 2026-09-12",
     "M1 2026-09-12",
   )
 
@@ -54,6 +54,7 @@ test "only the closing marks that touch a date are cut off with it" {
   expect summary(each("2026-9-12 M1", "(2026-9-12)M1", "**[2026-9-12]**: M1"))
     == ["1|2026-09-12|M1"]
   expect summary("2026-09-12 * alf Cen") == ["1|2026-09-12|* alf Cen"]
+  expect summary("'2026-09-12' 'Oumuamua") == ["1|2026-09-12|'Oumuamua"]
 }
 
 test "logs that each begin with a byte-order mark keep their dates when they're joined" {
