@@ -931,6 +931,49 @@ test "padding is ignored with --no-shorthand too" with scenarios {
   expect_report("M81\nM82\nNGC 891", log, expected, "--no-shorthand ")
 }
 
+test "padding never leads to a zone of zeros" with scenarios {
+  log = """
+    BD+16 1592
+    BD+1 234
+    bd+00-16
+    BD+0 16
+    BD+00 1234
+    MCG+1-10-11
+    MCG+1-10-011
+    """
+  expected = """
+    Entries (7)
+      undated     log:1  (no object)
+      undated     log:2  BD+01 234
+      undated     log:3  BD+00 16
+      undated     log:4  (no object)
+      undated     log:5  BD+00 1234
+      undated     log:6  (no object)
+      undated     log:7  MCG+01-10-011
+
+    Objects observed (4 of 6)
+      BD+00 16 (1 entry)
+        undated     log:3  bd+00-16
+      BD+01 234 (1 entry)
+        undated     log:2  BD+1 234
+      BD+00 1234 (1 entry)
+        undated     log:5  BD+00 1234
+      MCG+01-10-011 (1 entry)
+        undated     log:7  MCG+1-10-011
+
+    Unknown designations (3)
+      BD+16  log:1
+      BD+0  log:4
+      MCG+1-10-11  log:6
+
+    """
+  expect_report(
+    "BD+00 16\nBD+01 234\nBD+00 1234\nBD+00 1\nMCG+01-10-011\nMCG+00-11-011",
+    log,
+    expected,
+  )
+}
+
 // The tests below compare the whole report with the plain version's.
 const objects: plain.Names = [
   ["M3", "NGC 5272"],
