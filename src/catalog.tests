@@ -1,3 +1,5 @@
+import ./plain
+
 fn name_of(catalog: Catalog, spelling: Str) -> Text? {
   catalog.objects[try catalog.object_named(characters(spelling))].name
 }
@@ -25,6 +27,44 @@ test "spellings that differ only in padding can be on different lines" {
   catalog = parse(lines.join("\n"))
   for line in lines { expect name_of(catalog, line) == line }
   expect name_of(catalog, "F0007") is none
+}
+
+// Every text of up to this many pieces.
+fn all_texts(pieces: [Str], most: Size) -> List<Text> {
+  if most == 0 { return [""] }
+  [""] + all_texts(pieces, most - 1).flat_map(text => pieces.map(piece => "{text}{piece}"))
+}
+
+fn expect_plain_owners(objects: plain.Names, spellings: [Text]) {
+  text = plain.catalog_text(objects)
+  (catalog, rules) = (parse(text), plain.Rules(objects))
+  for spelling in spellings {
+    chars = spelling.char_list()
+    expect (text, spelling, catalog.object_named(chars).map(object => Int(object)))
+      == (text, spelling, rules.owner(chars))
+  }
+}
+
+test "padding leads to any short spelling just if it does in the plain version" {
+  set_time_limit(120s)
+  start = each("Q", "0", "Q1.")
+  spellings = all_texts(["0", "1", "+"], 4).map(rest => "{start}{rest}")
+  for rest in all_texts(["0", "1", " ", "+"], 4) {
+    expect_plain_owners([["{start}{rest}"]], spellings)
+  }
+}
+
+test "each spelling decides that for itself, whatever others there are and in any order" {
+  names = ["Q00 1", "Q0-0 - 1", "Q001", "Q0\u{a0}1", "Q01", "Q1", "Q1 0 1+1", "Q101+1", "Q101+01"]
+  spellings = ["Q1", "Q01", "Q001", "Q0001", "Q101+1", "Q101+01", "Q0101+1"].map(name => "{name}")
+  for a in names {
+    for b in names {
+      for c in names {
+        expect_plain_owners([[a, b, c]], spellings)
+        if problems_in("{a}|{b}\n{c}").is_empty() { expect_plain_owners([[a, b], [c]], spellings) }
+      }
+    }
+  }
 }
 
 test "comments, blank lines, empty cells and a byte-order mark are skipped" {

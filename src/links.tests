@@ -224,6 +224,8 @@ const zeroed: plain.Names = [
   ["M1.0"],
   ["M01+01"],
   ["M0 M"],
+  ["M00 10"],
+  ["M1 0 1"],
   ["01 M"],
   ["1 M 0"],
   ["00"],
@@ -272,6 +274,27 @@ test "a number is linked to the object of that value, and no other" {
     }
 
     expect links.doubts.is_empty()
+  }
+}
+
+// A catalog's lines for the first stars of each zone.
+fn stars(zones: [Int], count: Size, gap: Str = " ") -> List<Text> {
+  zones.flat_map(zone => List.filled_by(count, at => "BD+{zone.zero_pad(2)}{gap}{at + 1}"))
+}
+
+test "the stars of zone 0 change nothing for an entry about another zone" {
+  set_time_limit(120s)
+  gap = each(" ", "-", " – ")
+  others = stars([1, 2, 10, 12], 30, gap)
+  without = Linker(parse(others.join("\n")))
+  with_zero = Linker(parse((others + stars([0], 400, gap)).join("\n")))
+  for zone in 1..=20 {
+    for number in 1..=40 {
+      for line in ["BD+{zone} {number}", "BD+{zone.zero_pad(2)} {number}"] {
+        text = characters(line)
+        expect (line, with_zero.link(text)) == (line, without.link(text))
+      }
+    }
   }
 }
 

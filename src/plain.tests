@@ -27,6 +27,18 @@ pub fn unpadded(padded: Str) -> Text {
   short
 }
 
+// Whether a number that's all zeros has spaces or hyphens, and then another number, after it.
+fn needs_exact_zeros(name: [Char]) -> Bool {
+  runs = name.chunks_by(c => (c.is_digit(), is_gap(c)))
+  for at in 2..runs.size {
+    if runs[at - 2].all(c => c == '0') and is_gap(runs[at - 1][0]) and runs[at][0].is_digit() {
+      return true
+    }
+  }
+
+  false
+}
+
 fn is_gap(c: Char) -> Bool { c is ' ' | '-' | '\u{a0}' | '–' }
 
 fn is_mark(c: Char) -> Bool { c is '.' | ':' | '#' | '_' | '+' }
@@ -62,7 +74,10 @@ pub fn Rules.new(objects: Names) -> Rules {
       spellings.push((object, name.char_list()))
       chars = key(name.char_list()).char_list()
       owners[written(chars)] = object
-      _ = unpadded_owners.get_or_insert(unpadded(written(chars)), []).push_unique(object)
+      if not needs_exact_zeros(name.char_list()) {
+        _ = unpadded_owners.get_or_insert(unpadded(written(chars)), []).push_unique(object)
+      }
+
       for at, c in chars {
         if not c.is_digit() or not chars[..at].any(each => is_letter(each)) { continue }
         prefixes.push(written(without_separator(chars[..at])))
@@ -75,7 +90,7 @@ pub fn Rules.new(objects: Names) -> Rules {
 }
 
 // The object that lists this spelling, or else the only one that has it with other padding.
-fn Rules.owner(self, spelling: [Char]) -> Int? {
+pub fn Rules.owner(self, spelling: [Char]) -> Int? {
   exact = key(spelling)
   if @owners.get(exact) is some(object) { return object }
   objects = try @unpadded_owners.get(unpadded(exact))
