@@ -1,15 +1,12 @@
 # Notes
 
 ## Open questions about the spec
-- **Should "Sh2-0155" link Sh2-155?** Today it doesn't, and is listed as unknown. Zeros at the start of any
-  number are meant to be ignored, but by rule 2 "Sh2-0155" is "Sh20155" and Sh2-155 is Sh2155. Those differ
-  just as NGC 2024 and NGC 224 do, which rule 12 keeps apart. So digits with only spaces or hyphens between
-  them are one number. Linking such spellings ("MCG+07-02-016", "PK 064-05.1") needs an exception to rule 2.
+None.
 
 ## Rules that must always hold
 1. An object is linked only where one of its designations is written, with any padding, and with no letter
    or digit on either side, or by shorthand that the report shows. M3 is never found inside M31.
-2. Spaces, hyphens and letter case inside a designation never change which object it names.
+2. Spaces, hyphens and letter case in a log never change which object a spelling names.
 3. No designation names two objects.
 4. An entry lists each object that it mentions, and lists it once.
 5. Every designation-like token is linked, read as shorthand or reported as unknown. Every number that
@@ -22,7 +19,8 @@
 10. Shorthand only adds: every link that's made without it is still made.
 11. A spelling that the catalog lists, zeros and all, names its own line. Padding never gets a catalog
     refused.
-12. Only padding is ignored: "NGC 2240" and "NGC 2024" never link NGC 224.
+12. Only padding is ignored: "NGC 2240" and "NGC 2024" never link NGC 224, and "BD+16" never links
+    BD+00 16.
 
 ## Other rules
 - Of matches that overlap, the leftmost and then the longest wins, so "Orion Nebula" doesn't also link

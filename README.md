@@ -77,6 +77,9 @@ one that's all zeros is 0. No other zero is ignored, so `NGC 2240` and `NGC 2024
 - **A spelling that the catalog lists,** zeros and all, names its own line, so `Field 7` and `Field 07` can
   be different objects. Any other is linked if ignoring the padding leaves just one object. If it leaves
   several, as `Field 007` does there, it's treated as one that the catalog lacks.
+- **A zone of zeros has to be written exactly.** Where a catalog spelling has a number that's all zeros, then
+  spaces or hyphens, and then another number, ignoring padding never leads to it. So `bd+00-16` links
+  BD+00 16, but `BD+16 1592` and `BD+0 16` don't. List `BD+0 16` as a variant if you write that.
 - **A padded link is like any other,** with or without `--no-shorthand`. It can start a list, whose numbers
   are looked up in the same way. Padding alone never puts a link under "Links to check", or takes one off.
 - **The report** quotes the log as it's written, and names each object as the catalog does. Unknown
@@ -85,7 +88,12 @@ one that's all zeros is 0. No other zero is ignored, so `NGC 2240` and `NGC 2024
 These rules have limits:
 - **A space or a hyphen between digits doesn't start a new number,** since those never change which object
   is named. So `NGC 2 024` is NGC 2024, and `M0 31` is M31, with a line under "Links to check". But it also
-  means that `Sh2-0155` isn't Sh2-155, and `PK 064-05.1` isn't PK 64-5.1. List such spellings as variants.
+  means that `Sh2-0155` isn't Sh2-155, and stays unknown. `PK 001-06.1` isn't PK 1-6.1, and links PK 10-6.1
+  if the catalog has that, with a line to check. List such spellings as variants.
+- Only the catalog's spaces mark a zone of zeros. So a log's `BD+00 16` links BD+01 6 if the catalog has only
+  that star, with a line to check. And a catalog's `BD+0016` is just BD+16 with padding, even as a variant.
+- All of such a spelling's zeros have to be exact, and any run of zeros counts, even decimals. So
+  `MCG+1-00-011` doesn't link MCG+01-00-011, nor `PN G1.0-02.6` PN G001.0-02.6.
 - Shorthand counts digits as they're written, so `M081/82` has M82 but `M081, 82` has no list.
 - A spelling that leaves several objects isn't one for a link to run on past, either. So in that catalog,
   with `Field 7a` as well, `Field 7 a` is listed to check and `Field 007 a` isn't.
@@ -162,12 +170,13 @@ are in the order that its links start.
 - Adding or removing a space or a `-`, or changing the case of A to Z, never changes which catalog
   designation a spelling is. Other scripts, spaces and hyphens are only tested, and so are the
   composing of accents, which comes first, and that no other character is ignored.
-- A spelling that isn't listed names an object just if ignoring padding leaves that one and no other.
+- A spelling that isn't listed names an object just if ignoring padding leads to that one and no other. It
+  leads to each listed spelling but those that have a zone of zeros. Recognizing those is only tested.
 - Zeros that pad a number are ignored. Zeros later in a number, or at the start of the designation, always
   count. It's only tested that the zeros of decimals count, and that a number that's all zeros keeps one.
 
 In these proofs, digits with only spaces or hyphens between them are one number. So an id that has several
-numbers can name the wrong object: `BD+16` names a catalog's BD+00 16, and `PK 001-06.1` names PK 10-6.1 and
+numbers can name the wrong object: `BD+16` names a catalog's BD+01 6, and `PK 001-06.1` names PK 10-6.1 and
 not PK 1-6.1.
 
 **An entry**

@@ -1,7 +1,9 @@
 // The catalog: a line for each object, with its designations separated by | or by tabs.
 import unicode
 import ./designation { Key, characters, is_alphanumeric, is_blank, key_of }
-import ./padding { has_opening_zero, plain_unpadded, unpadded, unpadding_is_final }
+import ./padding {
+  has_opening_zero, needs_exact_zeros, plain_unpadded, unpadded, unpadding_is_final,
+}
 import ./spellings { Spellings }
 
 pub type ObjectId = index of Catalog.objects
@@ -15,31 +17,41 @@ pub type Catalog {
   pub readonly objects: List<Object>,
   pub readonly spellings: Spellings,
   owners: Map<Key, ObjectId>,
-  padded: Map<Key, Owners>,  // the owners of the keys that may have padding, by unpadded key
+  exact_only: Set<Key>,      // the keys whose spellings all need their exact zeros
+  padded: Map<Key, Owners>,  // the owners of the other keys that may have padding, by unpadded key
 }
   claim every _, object in @owners { Int(object) < @objects.size }
-  claim is_padding_index(@padded, @owners)
+  claim is_padding_index(@padded, @owners, @exact_only)
 
-// Each key that has padding is in the index, whose owners are those of keys that it stands for.
-spec fn is_padding_index(padded: Map<Key, Owners>, owners: Map<Key, ObjectId>) -> Bool {
+// Each key that has padding is in the index, unless it's exact only. The index's owners are those
+// of keys that it stands for.
+spec fn is_padding_index(
+  padded: Map<Key, Owners>,
+  owners: Map<Key, ObjectId>,
+  exact_only: Set<Key>,
+) -> Bool {
   (every key, object in owners {
     plain_unpadded(key) == key
+      or exact_only.has(key)
       or (padded.get(plain_unpadded(key)) is some(found)
         and (found is :several or found == :one(object)))
   })
     and every short, found in padded {
       match found {
-        :one(object) => has_some_padding_of(short, object, owners)
+        :one(object) => any key, owner in owners {
+          owner == object and leads_to(short, key, exact_only)
+        }
         :several => any a, first in owners {
-          plain_unpadded(a) == short
-            and any b, second in owners { plain_unpadded(b) == short and first != second }
+          leads_to(short, a, exact_only)
+            and any b, second in owners { leads_to(short, b, exact_only) and first != second }
         }
       }
     }
 }
 
-spec fn has_some_padding_of(short: [u8], object: ObjectId, owners: Map<Key, ObjectId>) -> Bool {
-  any key, owner in owners { owner == object and plain_unpadded(key) == short }
+// Whether ignoring padding leads from an unpadded key to a listed one.
+spec fn leads_to(short: [u8], listed: [u8], exact_only: Set<Key>) -> Bool {
+  plain_unpadded(listed) == short and not exact_only.has(listed)
 }
 
 pub type Mistake = no_letter_or_digit | taken_by(Object)
@@ -87,6 +99,13 @@ pub fn parse(text: Str) -> Catalog {
     }
   }
 
+  // Ignoring padding leads to a key just if it's listed in a spelling that needs no exact zeros.
+  claim if succeeds {
+    every key: Key {
+      result.allows_padding(key) == any line in lines { offers_padding(spellings_on(line), key) }
+    }
+  }
+
   // No designation names two objects: the text is refused just when one is on two lines, or is
   // unusable.
   claim fails == any j in 0..lines.size {
@@ -99,7 +118,14 @@ pub fn parse(text: Str) -> Catalog {
     }
   }
 
-  var catalog = Catalog { objects: [], spellings: Spellings(), owners: Map(), padded: Map() }
+  var catalog = Catalog {
+    objects: [],
+    spellings: Spellings(),
+    owners: Map(),
+    exact_only: Set(),
+    padded: Map(),
+  }
+
   var problems = List<Problem>()
   for index, line in text.lines() {
     invariant if problems.is_empty() {
@@ -119,6 +145,13 @@ pub fn parse(text: Str) -> Catalog {
           and any spelling in spellings_on(lines[object.line_number - 1]) {
             key_of(characters(spelling)) == key
           }
+      }
+    }
+
+    invariant if problems.is_empty() {
+      every key: Key {
+        catalog.allows_padding(key)
+          == any i in 0..index { offers_padding(spellings_on(lines[i]), key) }
       }
     }
 
@@ -162,6 +195,12 @@ fn Catalog.add_object(edit self, spellings: [Str], line_number: Int, edit proble
     }
   }
 
+  claim if problems.size == old problems.size {
+    every key: Key {
+      @allows_padding(key) == ((old self).allows_padding(key) or offers_padding(spellings, key))
+    }
+  }
+
   claim if problems.size > old problems.size {
     any spelling in spellings {
       is_unusable(characters(spelling))
@@ -188,6 +227,13 @@ fn Catalog.add_object(edit self, spellings: [Str], line_number: Int, edit proble
       }
     }
 
+    invariant if problems.size == old problems.size {
+      every key: Key {
+        @allows_padding(key)
+          == ((old self).allows_padding(key) or offers_padding(spellings[..at], key))
+      }
+    }
+
     invariant if problems.size > old problems.size {
       any each in spellings {
         is_unusable(characters(each)) or (old @owners).has(key_of(characters(each)))
@@ -197,6 +243,12 @@ fn Catalog.add_object(edit self, spellings: [Str], line_number: Int, edit proble
     @add_designation(characters(spelling), object) catch mistake {
       problems.push(Problem { line_number, spelling, mistake })
     }
+  }
+}
+
+spec fn offers_padding(spellings: [Str], key: [u8]) -> Bool {
+  any spelling in spellings {
+    key_of(characters(spelling)) == key and not needs_exact_zeros(characters(spelling))
   }
 }
 
@@ -215,6 +267,14 @@ fn Catalog.add_designation(edit self, spelling: [Char], object: ObjectId) {
     (old @owners).has(key) or (key == key_of(spelling) and owner == object)
   }
 
+  claim if succeeds {
+    every key: Key {
+      @allows_padding(key)
+        == ((old self).allows_padding(key)
+          or (key == key_of(spelling) and not needs_exact_zeros(spelling)))
+    }
+  }
+
   claim @objects == old @objects
   claim fails
     == (is_unusable(spelling)
@@ -223,9 +283,14 @@ fn Catalog.add_designation(edit self, spelling: [Char], object: ObjectId) {
   key = key_of(spelling)
   if key.is_empty() or not spelling.any(c => is_alphanumeric(c)) { fail Mistake.no_letter_or_digit }
   if @owners.get(key) is some(owner) and owner != object { fail Mistake.taken_by(@objects[owner]) }
-  if has_opening_zero(key) {
-    edit owners = @padded.get_or_insert(unpadded(key), :one(object))
-    if owners != :one(object) { owners = :several }
+  if needs_exact_zeros(spelling) {
+    if not @owners.has(key) { @exact_only.add(key) }
+  } else {
+    _ = @exact_only.swap_remove(key)
+    if has_opening_zero(key) {
+      edit owners = @padded.get_or_insert(unpadded(key), :one(object))
+      if owners != :one(object) { owners = :several }
+    }
   }
 
   @owners[key] = object
@@ -234,6 +299,10 @@ fn Catalog.add_designation(edit self, spelling: [Char], object: ObjectId) {
 
 // The object whose line lists a key, zeros and all.
 pub spec fn Catalog.owner(self, key: [u8]) -> Object? { @objects.get(Int(try @owners.get(key))) }
+
+spec fn Catalog.allows_padding(self, key: [u8]) -> Bool {
+  @owners.has(key) and not @exact_only.has(key)
+}
 
 // A spelling that isn't listed names an object if ignoring its padding leaves just that one.
 pub fn Catalog.object_named(self, spelling: [Char]) -> ObjectId? {
@@ -252,13 +321,16 @@ pub fn Catalog.object_named(self, spelling: [Char]) -> ObjectId? {
     }
   }
 
-  // Any other spelling names an object just if no other has it with some padding.
+  // Any other spelling names an object just if ignoring padding leads to that one and no other.
   claim if not @owners.has(key_of(spelling)) {
     every object: ObjectId {
       (result == object)
-        == (has_some_padding_of(wanted, object, @owners) and every listed, owner in @owners {
-          if plain_unpadded(listed) == wanted { owner == object }
+        == ((any listed, owner in @owners {
+          owner == object and leads_to(wanted, listed, @exact_only)
         })
+          and every listed, owner in @owners {
+            if leads_to(wanted, listed, @exact_only) { owner == object }
+          })
     }
   }
 
@@ -266,7 +338,8 @@ pub fn Catalog.object_named(self, spelling: [Char]) -> ObjectId? {
   if @owners.get(key) is some(listed) { return listed }
   short = unpadded(key)
   proof unpadding_is_final(key)
-  match (@owners.get(short), @padded.get(short)) {
+  bare: ObjectId? = if @exact_only.has(short) { none } else { @owners.get(short) }
+  match (bare, @padded.get(short)) {
     (some(object), none) | (none, some(:one(object))) => object
     (some(object), some(:one(other))) if object == other => object
     else => none

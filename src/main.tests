@@ -974,6 +974,34 @@ test "padding never leads to a zone of zeros" with scenarios {
   )
 }
 
+test "zeros after a hyphen between digits aren't padding" with scenarios {
+  log = """
+    Sh2-0155
+    PK 001-06.1
+    PK 001-6.1
+    """
+  expected = """
+    Entries (3)
+      undated     log:1  (no object)
+      undated     log:2  PK 10-6.1
+      undated     log:3  PK 1-6.1
+
+    Objects observed (2 of 3)
+      PK 1-6.1 (1 entry)
+        undated     log:3  PK 001-6.1
+      PK 10-6.1 (1 entry)
+        undated     log:2  PK 001-06.1
+
+    Unknown designations (1)
+      Sh2-0155  log:1
+
+    Links to check (1)
+      log:2  "PK 001-06.1" was read as PK 10-6.1
+
+    """
+  expect_report("Sh2-155\nPK 1-6.1\nPK 10-6.1", log, expected)
+}
+
 // The tests below compare the whole report with the plain version's.
 const objects: plain.Names = [
   ["M3", "NGC 5272"],

@@ -1,6 +1,6 @@
 // The zeros that pad a number, as in "NGC 0891". They're found in a key, where spaces and hyphens
 // are already gone, since otherwise "NGC 2 024" would name another object than "NGC 2024" does.
-import ./designation { Key }
+import ./designation { Key, is_gap }
 
 spec fn ends_in_digit(key: [u8]) -> Bool { key.size > 0 and '0' <= key[key.size - 1] <= '9' }
 
@@ -52,6 +52,25 @@ pub fn unpadded(key: [u8]) -> Key {
   for byte in key { add_unpadded(edit short, byte) }
 
   short
+}
+
+type Run = zeros | gaps_after_zeros | other_number | other
+
+// Whether a number that's all zeros has gaps and then another number after it, as in "BD+00 16".
+// Its key can't tell those zeros from padding, and without them it would be that of "BD+16".
+pub fn needs_exact_zeros(spelling: [Char]) -> Bool {
+  var run = Run.other
+  for c in spelling {
+    run = match (run, c) {
+      (:gaps_after_zeros, '0'..='9') => return true
+      (:zeros | :other, '0') => :zeros
+      (_, '0'..='9') => :other_number
+      (:zeros | :gaps_after_zeros, _) if is_gap(c) => :gaps_after_zeros
+      else => :other
+    }
+  }
+
+  false
 }
 
 // A zero can be put at the start of a number, or taken from there, unless that's the start of the
