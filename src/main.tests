@@ -1002,6 +1002,51 @@ test "zeros after a hyphen between digits aren't padding" with scenarios {
   expect_report("Sh2-155\nPK 1-6.1\nPK 10-6.1", log, expected)
 }
 
+test "a link that lacks the catalog's hyphen or space is listed to check" with scenarios {
+  log = """
+    Sh 29
+    Sh2 9
+    Sh2-29
+    Sh 264
+    Sh 02155
+    BD+16 99
+    sh2-9 5 subs
+    """
+  expected = """
+    Entries (7)
+      undated     log:1  Sh2-9
+      undated     log:2  Sh2-9
+      undated     log:3  Sh2-29
+      undated     log:4  Sh2-64
+      undated     log:5  Sh2-155
+      undated     log:6  BD+01 6
+      undated     log:7  Sh2-9
+
+    Objects observed (5 of 5)
+      Sh2-9 (3 entries)
+        undated     log:1  Sh 29
+        undated     log:2  Sh2 9
+        undated     log:7  sh2-9 5 subs
+      Sh2-29 (1 entry)
+        undated     log:3  Sh2-29
+      Sh2-64 (1 entry)
+        undated     log:4  Sh 264
+      Sh2-155 (1 entry)
+        undated     log:5  Sh 02155
+      BD+01 6 (1 entry)
+        undated     log:6  BD+16 99
+
+    Unknown designations (0)
+
+    Links to check (3)
+      log:1  "Sh 29" was read as Sh2-9
+      log:5  "Sh 02155" was read as Sh2-155
+      log:6  "BD+16" was read as BD+01 6
+
+    """
+  expect_report("Sh2-9\nSh2-29\nSh2-64 | Sh264\nSh2-155\nBD+01 6", log, expected)
+}
+
 // The tests below compare the whole report with the plain version's.
 const objects: plain.Names = [
   ["M3", "NGC 5272"],
