@@ -128,6 +128,17 @@ test "a split is in the same place with any padding" {
   expect doubted("BD+{zeros}5 1668, BD+{zeros}51 668", listed) == ["BD+{zeros}51 668"]
 }
 
+test "a split that a link lacks is in the same place with any padding" {
+  zeros = each("", "0", "00")
+  expect doubted("BD+{zeros}51668", each("BD+5 1668", "BD+05 1668 | BD+005-1668")).size == 1
+  expect doubted("BD+{zeros}51668", each("BD+5 1668 | BD+0051668", "BD+0051668 | BD+5 1668")) == []
+  expect doubted("BD+0016, BD+016, BD+0-16", "BD+00 16 | BD+0 16") == ["BD+0016", "BD+016"]
+}
+
+test "padding after a split doesn't move it" {
+  expect doubted("Q३ 5, Q३ 005, Q३05", each("Q३ 5", "Q३ 05")) == ["Q३05"]
+}
+
 test "a space after a padding zero is a split" {
   expect doubted("M031, a type M0 3 times", each("M3\nM31", "M003\nM031")) == ["M0 3"]
 }
@@ -180,6 +191,8 @@ const crowded: [[Str]] = [
   ["31 a"],
   ["a 1", "M3,1"],
   ["a 13"],
+  ["NGC 3-1"],
+  ["NGC 3 1-1", "NGC 31 1"],
 ]
 
 fn crowded_catalog() -> Text { plain.catalog_text(crowded) }
@@ -298,6 +311,48 @@ test "the stars of zone 0 change nothing for an entry about another zone" {
   }
 }
 
+test "an entry is linked to the object of its own numbers, or is listed to check" {
+  set_time_limit(120s)
+  names = List.filled_by(313, at => "Sh2-{at + 1}") + stars([0, 1, 2, 10, 12], 130)
+  linker = Linker(parse(names.join("\n")))
+  var meant = List<(Text, Text)>()
+  for number in 1..=313 {
+    for start in ["Sh ", "Sh 0", "Sh2-", "Sh 02 "] {
+      meant.push(("{start}{number}", "Sh2-{number}"))
+    }
+
+    for zone in 0..=13 {
+      for width in 1..=3 {
+        meant.push(("BD+{zone.zero_pad(width)} {number}", "BD+{zone.zero_pad(2)} {number}"))
+      }
+    }
+  }
+
+  for (line, name) in meant {
+    links = linker.link(characters(line))
+    if links.objects.is_empty() or not links.doubts.is_empty() { continue }
+    expect (line, links.objects.map(object => names[Int(object)])) == (line, [name])
+  }
+}
+
+// Each way to put spaces between a number's digits.
+fn spacings(digits: Str) -> List<Text> {
+  if digits.size == 1 { return [digits] }
+  spacings(digits[1..]).flat_map(rest => ["{digits[..1]}{rest}", "{digits[..1]} {rest}"])
+}
+
+test "a link with the catalog's digits is doubted unless it groups them as the catalog does" {
+  set_time_limit(120s)
+  ways = spacings(each(0..16).to_radix(2, 4))
+  for listed in ways {
+    linker = Linker(parse("Q{listed}"))
+    for used in ways {
+      expect (listed, used, linker.link(characters("Q{used}")).doubts.size)
+        == (listed, used, if used == listed { 0 } else { 1 })
+    }
+  }
+}
+
 test "agrees with a plain search on what can follow a token" {
   names: plain.Names = [["M31"], ["Leo A"], ["A 7 12345"], ["12345 Ada"], ["32 123456"], ["6 Hebe"]]
   linker = Linker(parse(plain.catalog_text(names)))
@@ -375,13 +430,17 @@ test "a link is doubted once, if the catalog never spells it so" (listed: Listed
     used.gaps[at] is not :nothing and listed.all(other => other.gaps[at] is :nothing)
   })
 
+  is_joined = [1, 2].any(at => {
+    used.gaps[at] is :nothing and listed.all(other => other.gaps[at] is not :nothing)
+  })
+
   is_stray = used.is_small and used.gaps[0] is :space and listed.all(other => not other.is_small)
 
   // How the object's other designations are spelled makes no difference.
   linker = Linker(parse("h 1 2 3 | {listed.map(other => other.text()).join(" | ")}"))
   links = linker.link(characters("saw {used.text()} hours in"))
   expect links.objects.size == 1
-  expect links.doubts.size == if is_split or is_stray { 1 } else { 0 }
+  expect links.doubts.size == if is_split or is_joined or is_stray { 1 } else { 0 }
 }
 
 test "a warning never changes what's linked" (pieces: List<Piece>) {

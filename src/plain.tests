@@ -183,25 +183,42 @@ pub fn Rules.readings(self, text: [Char], start: Size) -> List<(Size, Int)> {
   readings
 }
 
-// For each space or hyphen that's between two digits, the unpadded key up to the second.
-fn splits(text: [Char]) -> List<Text> {
-  var found = List<Text>()
+// For each space or hyphen that's between two digits, the size of the unpadded key up to the
+// second. If the first is padding, there's also the count of the digits that are left in the
+// number.
+fn splits(text: [Char]) -> List<(Size, Size)> {
+  var found = List<(Size, Size)>()
   for at, c in text {
     if not is_gap(c) { continue }
     (before, after) = (key(text[..at]), key(text[at..]))
     if before.bytes.last() is some('0'..='9') and after.bytes.first() is some('0'..='9') {
-      found.push(unpadded(before + after[..1]))
+      end = unpadded(before + after[..1]).size
+      left = after.bytes.find_where(byte => not byte.is_digit()) else after.size
+      found.push((end, if end == unpadded(before).size { left } else { 0 }))
     }
   }
 
   found
 }
 
-fn Rules.is_spelled_oddly(self, link: [Char], object: Int) -> Bool {
-  listed = @spellings
+// The object's spellings of the designation that a link has.
+fn Rules.listed(self, link: [Char], object: Int) -> List<List<Char>> {
+  @spellings
     .filter(((owner, name)) => owner == object and unpadded(key(name)) == unpadded(key(link)))
     .map(((_, name)) => name)
+}
+
+fn Rules.lacks_a_split(self, link: [Char], object: Int) -> Bool {
+  listed = @listed(link, object)
+  splits(listed[0]).any(split => {
+    not splits(link).has(split) and listed.all(name => splits(name).has(split))
+  })
+}
+
+fn Rules.is_spelled_oddly(self, link: [Char], object: Int) -> Bool {
+  listed = @listed(link, object)
   if splits(link).any(split => listed.all(name => not splits(name).has(split))) { return true }
+  if @lacks_a_split(link, object) { return true }
   link is ['a'..='z', ' ' | '\u{a0}', ..]
     and link[1..].first_where(c => c is not ' ' | '\u{a0}') is some('0'..='9')
     and listed.all(name => is_capital(name[0]))
