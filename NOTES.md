@@ -21,6 +21,7 @@ None.
     refused.
 12. Only padding is ignored: "NGC 2240" and "NGC 2024" never link NGC 224, and "BD+16" never links
     BD+00 16.
+13. Outside shorthand, a link that joins digits which the catalog always keeps apart is listed to check.
 
 ## Other rules
 - Of matches that overlap, the leftmost and then the longest wins, so "Orion Nebula" doesn't also link
@@ -39,7 +40,8 @@ None.
   lines.
 - A link's spaces and hyphens are compared with the catalog's place by place, so "Sh2-15 5" is listed to
   check against "Sh2-155". Only that line's spellings of that designation count, with any padding, and
-  not the object's others. An invisible character counts as a space there.
+  not the object's others. An invisible character counts as a space there. The places between a
+  number's padding zeros are counted from its end, so "BD+0 016" is listed to check against "BD+00 16".
 - Padding isn't ignored within a token's prefix, when deciding what looks like a designation.
 - Letters and digits are those of any script. Accents matter, but not how they're encoded, and ’ is '.
   The Turkish ı and İ aren't cases of i. An accent or a vowel sign is part of its word, so it's no

@@ -146,10 +146,13 @@ chance. Such a link is still made, but it's listed under "Links to check" if:
 - It runs on past the number of another object, as in `"M3 1" was read as M31, not M3`.
 - It has a space or a hyphen between two digits, where no catalog spelling of that designation has
   either, as in `"M4 2" was read as M42`.
+- It has two digits together, where every catalog spelling of that designation has a space or a hyphen
+  between them, as in `"Sh 29" was read as Sh2-9`. `Sh2 9` isn't listed, and nor is `Sh29` once Sh2-9's line
+  has that variant. But that variant quiets `Sh 29` too.
 - It starts with one small letter (a to z), spaces and a digit, and every catalog spelling of that
   designation starts with a capital, as with the `m 3` of "I'm 3 hours in".
 
-The last two give a link one line at most, and none if it has a line of the first kind. An entry's lines
+The last three give a link one line at most, and none if it has a line of the first kind. An entry's lines
 are in the order that its links start.
 
 ## Limits

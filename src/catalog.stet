@@ -211,6 +211,8 @@ fn Catalog.add_object(edit self, spellings: [Str], line_number: Int, edit proble
   name = spellings.first() else return
   @objects.push(Object { name, line_number })
   object = ObjectId.at(@objects, @objects.size - 1)
+  written = spellings.map(spelling => characters(spelling))
+  @spellings.add(written, object)
   for at, spelling in spellings {
     invariant @objects == old @objects + [Object { name, line_number }]
     invariant problems.size >= old problems.size
@@ -240,7 +242,7 @@ fn Catalog.add_object(edit self, spellings: [Str], line_number: Int, edit proble
       }
     }
 
-    @add_designation(characters(spelling), object) catch mistake {
+    @add_designation(written[at], object) catch mistake {
       problems.push(Problem { line_number, spelling, mistake })
     }
   }
@@ -294,7 +296,6 @@ fn Catalog.add_designation(edit self, spelling: [Char], object: ObjectId) {
   }
 
   @owners[key] = object
-  @spellings.add(spelling, object)
 }
 
 // The object whose line lists a key, zeros and all.

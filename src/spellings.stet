@@ -12,54 +12,105 @@ fn designation_of(spelling: [Char], object: ObjectId) -> Designation {
   (object, unpadded(key_of(spelling)))
 }
 
+// A split is a run of gaps between two digits. Its place doesn't depend on how the rest of the
+// designation is spelled: `end` is where the second digit ends in the unpadded key. Padding zeros
+// share that with the digit that they pad, so a split after one also counts how many of those
+// digits are `left`. That tells "BD+00 16" from "BD+0 016".
+data Split { end: Size, left: Size }
+
+// The splits that a designation's spellings have, and whether each is in all of them.
+type ListedSplits = Map<Split, Bool>
+
 // Most designations start with a capital and have no split, so only the others are kept.
-pub type Spellings { splits: Map<Designation, Set<Size>>, uncapitalized: Set<Designation> }
+pub type Spellings {
+  splits: Map<Designation, ListedSplits>,
+  split_objects: Set<ObjectId>,  // so that a link to any other needs no key
+  uncapitalized: Set<Designation>,
+}
 
-pub fn Spellings.new() -> Spellings { Spellings { splits: Map(), uncapitalized: Set() } }
+pub fn Spellings.new() -> Spellings {
+  Spellings { splits: Map(), split_objects: Set(), uncapitalized: Set() }
+}
 
-pub fn Spellings.add(edit self, spelling: [Char], object: ObjectId) {
-  splits = splits_in(spelling)
-  if not splits.is_empty() {
-    @splits.get_or_insert(designation_of(spelling, object), Set()).extend(splits)
+// It has to be given all of an object's spellings at once.
+pub fn Spellings.add(edit self, spellings: [List<Char>], object: ObjectId) {
+  for spelling in spellings {
+    if spelling.first_where(c => not is_gap(c)) is some(first) and not unicode.is_upper(first) {
+      @uncapitalized.add(designation_of(spelling, object))
+    }
   }
 
-  if spelling.first_where(c => not is_gap(c)) is some(first) and not unicode.is_upper(first) {
-    @uncapitalized.add(designation_of(spelling, object))
+  if not spellings.any(spelling => has_split(spelling)) { return }
+  @split_objects.add(object)
+  for designation, listed in spellings.group_by(spelling => designation_of(spelling, object)) {
+    var counts = Map<Split, Int>()
+    for split in listed.flat_map(spelling => splits_in(spelling)) { counts.increment(split) }
+    for split, count in counts {
+      @splits.get_or_insert(designation, Map()).put(split, count == listed.size)
+    }
   }
 }
 
-// Whether a link has a split, or a lone small letter, that no spelling of its designation has.
+// Whether a link has two digits together that every spelling of its designation splits.
+pub fn Spellings.lacks_split(self, link: [Char], object: ObjectId) -> Bool {
+  @listed_splits(link, object) is some(listed) and lacks_any(splits_in(link), listed)
+}
+
+// Whether a link lacks a split, or has a split or a lone small letter that no spelling of its
+// designation has.
 pub fn Spellings.is_unusual(self, link: [Char], object: ObjectId) -> Bool {
   if starts_with_lone_letter(link) and not @uncapitalized.has(designation_of(link, object)) {
     return true
   }
 
   splits = splits_in(link)
-  if splits.is_empty() { return false }
-  usual = @splits.get(designation_of(link, object)) else return true
-  splits.any(split => not usual.has(split))
+  listed = @listed_splits(link, object) else return not splits.is_empty()
+  splits.any(split => not listed.has(split)) or lacks_any(splits, listed)
 }
 
-// A split is a run of gaps between two digits. Its position is where the second one ends in the
-// unpadded key, which doesn't depend on how the rest of the designation is spelled.
-fn splits_in(spelling: [Char]) -> List<Size> {
-  if not has_gap_after_digit(spelling) { return [] }
-  var splits = List<Size>(), key = List<u8>(), follows_digit = false
+fn Spellings.listed_splits(self, link: [Char], object: ObjectId) -> read ListedSplits? {
+  if not @split_objects.has(object) { return none }
+  @splits.get(designation_of(link, object))
+}
+
+fn lacks_any(splits: [Split], listed: ListedSplits) -> Bool {
+  splits.count(split => listed.get(split) == true) < listed.count((_, is_in_all) => is_in_all)
+}
+
+// No two of them are equal.
+fn splits_in(spelling: [Char]) -> List<Split> {
+  if not has_split(spelling) { return [] }
+  var digits = List<(Size, Bool)>(), key = List<u8>(), follows_digit = false
   for at, c in spelling {
     if is_gap(c) { continue }
     is_digit = unicode.is_digit(c)
     if c.is_digit() { add_unpadded(edit key, u8(Int(c))) } else { add_to_key(edit key, c) }
-    if is_digit and follows_digit and is_gap(spelling[at - 1]) { splits.push(key.size) }
+    if is_digit {
+      digits.push((key.size, follows_digit and is_gap(spelling[at - 1])))
+    }
+
     follows_digit = is_digit
+  }
+
+  var splits = List<Split>()
+  for padded in digits.chunks_by(((end, _)) => end) {
+    for at, (end, follows_split) in padded {
+      if follows_split {
+        splits.push(Split { end, left: if at == 0 { 0 } else { padded.size - at } })
+      }
+    }
   }
 
   splits
 }
 
 // A quick test, which spares most spellings the work of making a key.
-fn has_gap_after_digit(spelling: [Char]) -> Bool {
+fn has_split(spelling: [Char]) -> Bool {
   for at in 1..spelling.size {
-    if unicode.is_digit(spelling[at - 1]) and is_gap(spelling[at]) { return true }
+    if not unicode.is_digit(spelling[at - 1]) or not is_gap(spelling[at]) { continue }
+    if spelling[at..].first_where(c => not is_gap(c)) is some(next) and unicode.is_digit(next) {
+      return true
+    }
   }
 
   false
