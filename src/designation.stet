@@ -25,7 +25,7 @@ pub fn is_accent(c: Char) -> Bool {
 }
 
 pub fn is_in_word(c: Char) -> Bool {
-  claim if unicode.is_letter(c) or unicode.is_digit(c) { result }
+  claim if unicode.is_letter(c) or unicode.is_digit(c) or c is '₀'..='₉' { result }
   claim if Int(c) < 128 { result == (c is 'a'..='z' | 'A'..='Z' | '0'..='9') }
 
   is_alphanumeric(c) or is_accent(c)

@@ -82,6 +82,6 @@ test "nor does an accent or a vowel sign that can't be composed with its letter"
 }
 
 test "anything else is a boundary" {
-  text = characters(each("\u{20e3}M\u{fe0f}", " M ", "(M)", "_M_", "-M-", "“M”"))
+  text = characters(each("\u{20e3}M\u{fe0f}", " M ", "(M)", "_M_", "-M-", "“M”", "¹M²"))
   expect can_start_at(text, 1) and can_end_at(text, 2)
 }

@@ -380,6 +380,7 @@ table Digits | zero: Char {
   arabic     | '٠'
   devanagari | '०'
   full_width | '０'
+  subscript  | '₀'
 }
 
 fn Digits.rewrite(self, text: Str) -> Text {
@@ -393,6 +394,20 @@ test "the script of the digits changes nothing" (pieces: List<Piece>, digits: Di
   line = pieces.map(piece => piece.text).join("")
   expect Linker(parse(digits.rewrite(crowded_catalog()))).link(characters(digits.rewrite(line)))
     == Linker(parse(crowded_catalog())).link(characters(line))
+}
+
+test "nor does it change an id, a prefix from the catalog, or a link to check" {
+  digits = each(Digits.all)
+  listed = "Kemble 1\nSh2-9\nM3\nM31\nM42"
+  line = "kemble 2, Gaia DR3 12345, M31-45, Sh 29, M4 2, M3 1, I'm 3, M310, 2M3"
+  expect Linker(parse(digits.rewrite(listed))).link(characters(digits.rewrite(line)))
+    == Linker(parse(listed)).link(characters(line))
+}
+
+test "another script's digits aren't 0 to 9, and its zero isn't padding" {
+  digits = each(Digits.all)
+  expect linked(digits.rewrite("M31"), "M31") == ""
+  expect linked(digits.rewrite("M031"), digits.rewrite("M31")) == ""
 }
 
 table Gap | text: Str {

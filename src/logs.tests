@@ -22,6 +22,7 @@ test "what isn't shaped like a date is text" {
   line = each(
     "2026-09-123 M1",
     "2026-09-1٣",
+    "2026-09-1₃",
     "2026-009-12",
     "12026-09-12",
     "26-09-12",
@@ -162,7 +163,8 @@ test "a date counts after any character but a letter or a digit" {
   for code in 0..0x2_0000 {
     c = Char.of(u32(code)) else continue
     if c == '\n' { continue }
-    is_mark = unicode.is_default_ignorable(c) or not (unicode.is_letter(c) or unicode.is_digit(c))
+    is_digit = unicode.is_digit(c) or c is '₀'..='₉'
+    is_mark = unicode.is_default_ignorable(c) or not (unicode.is_letter(c) or is_digit)
     expected = if is_mark { "2|2026-09-13|M1" } else { "2|2026-09-12|{c} 2026-09-13 M1" }
     expect (c, summary("2026-09-12\n{c} 2026-09-13 M1")) == (c, [expected])
   }
