@@ -67,6 +67,11 @@ If spaces and then five or more digits follow an unknown token, it takes in that
 (`Gaia DR3 123456789`), unless a link has those digits. A linked designation takes in nothing, so
 `M31 213045` is just M31.
 
+The subscripts ₀ to ₉ are digits, so `2004 MN₄` doesn't link 2004 MN. Like the digits of other scripts, they
+don't equal 0 to 9, and aren't read in dates or shorthand. So it doesn't link 2004 MN4 either, until you list it
+as a variant, and a formula such as `H₂O` looks like a designation. A superscript isn't a digit, so `M3¹` links
+M3.
+
 ## Padding
 Zeros at the start of a number don't matter, in the log or in the catalog. So `NGC 0891` links NGC 891,
 `M31` links a catalog's M031, and `PK 064+05.1` links PK 64+5.1. A number is a run of the digits 0 to 9, and
@@ -97,7 +102,7 @@ These rules have limits:
 - Shorthand counts digits as they're written, so `M081/82` has M82 but `M081, 82` has no list.
 - A spelling that leaves several objects isn't one for a link to run on past, either. So in that catalog,
   with `Field 7a` as well, `Field 7 a` is listed to check and `Field 007 a` isn't.
-- The zeros of other scripts aren't padding.
+- The zeros of other scripts, and ₀, aren't padding.
 
 ## Shorthand
 `M81/82`, `NGC 7331, 7335 and 7337` and `M36-38` name several objects each. **These rules are guesses,** so

@@ -13,10 +13,14 @@ pub fn Span.covers(self, other: Span) -> Bool { @start <= other.start and other.
 // Composes accents, so that "ö" is one letter however it was typed.
 pub fn characters(text: Str) -> List<Char> { unicode.nfc(text).char_list() }
 
+// A digit of any script, or a subscript as in "2004 MN₄". A superscript may mark a footnote, so it
+// isn't one.
+pub fn is_digit(c: Char) -> Bool { unicode.is_digit(c) or c is '₀'..='₉' }
+
 pub fn is_alphanumeric(c: Char) -> Bool {
   claim if Int(c) < 128 { result == (c is 'a'..='z' | 'A'..='Z' | '0'..='9') }
 
-  unicode.is_letter(c) or unicode.is_digit(c)
+  unicode.is_letter(c) or is_digit(c)
 }
 
 // An accent or a vowel sign belongs to the letter before it, even where the two can't be composed.

@@ -1,7 +1,8 @@
 // Links the text of one entry to the objects that it mentions.
-import unicode
 import ./catalog { Catalog, ObjectId }
-import ./designation { Key, Span, can_end_at, can_start_at, is_trimmed, plain_key, stands_alone }
+import ./designation {
+  Key, Span, can_end_at, can_start_at, is_digit, is_trimmed, plain_key, stands_alone,
+}
 import ./search { KeyedText, PaddedSearch }
 import ./tokens { TokenFinder, id_after, is_odd_word }
 
@@ -121,7 +122,7 @@ pub fn Linker.link(self, text: [Char]) -> Links {
   claim if @tokens.prefix_search.misses_nothing_in(KeyedText(text)) {
     every number, c in text {
       every prefix: Span {
-        if unicode.is_digit(c)
+        if is_digit(c)
             and (@tokens.is_known_prefix(text, prefix, number)
               or is_odd_word(text, prefix, number)) {
           (any span in result.unknown { span.start < number < span.end })
@@ -277,7 +278,7 @@ fn doubts_about(
 fn doubt_from(found: Mention, mentions: [Mention], text: [Char]) -> Doubt? {
   mention = try mentions.get(mentions.partition_point(each => each.span.start < found.span.start))
   is_rival = mention.span.start == found.span.start and mention.object != found.object
-  if not is_rival or not unicode.is_digit(text[found.span.end - 1]) { return none }
+  if not is_rival or not is_digit(text[found.span.end - 1]) { return none }
   Doubt { mention, passed_over: found.object }
 }
 

@@ -1,4 +1,5 @@
 import random
+import unicode
 import ./catalog { InvalidCatalog, parse }
 import ./designation { characters, text_of }
 import ./plain

@@ -2,7 +2,7 @@
 // a usual spelling from text that may spell a designation by chance, as "I'm 3 hours in" does.
 import unicode
 import ./catalog { ObjectId }
-import ./designation { Key, add_to_key, is_gap, is_space, key_of }
+import ./designation { Key, add_to_key, is_digit, is_gap, is_space, key_of }
 import ./padding { add_unpadded, unpadded }
 
 // An object's spellings are of one designation if their keys differ only in padding.
@@ -83,13 +83,12 @@ fn splits_in(spelling: [Char]) -> List<Split> {
   var digits = List<(Size, Bool)>(), key = List<u8>(), follows_digit = false
   for at, c in spelling {
     if is_gap(c) { continue }
-    is_digit = unicode.is_digit(c)
     if c.is_digit() { add_unpadded(edit key, u8(Int(c))) } else { add_to_key(edit key, c) }
-    if is_digit {
+    if is_digit(c) {
       digits.push((key.size, follows_digit and is_gap(spelling[at - 1])))
     }
 
-    follows_digit = is_digit
+    follows_digit = is_digit(c)
   }
 
   var splits = List<Split>()
@@ -107,8 +106,8 @@ fn splits_in(spelling: [Char]) -> List<Split> {
 // A quick test, which spares most spellings the work of making a key.
 fn has_split(spelling: [Char]) -> Bool {
   for at in 1..spelling.size {
-    if not unicode.is_digit(spelling[at - 1]) or not is_gap(spelling[at]) { continue }
-    if spelling[at..].first_where(c => not is_gap(c)) is some(next) and unicode.is_digit(next) {
+    if not is_digit(spelling[at - 1]) or not is_gap(spelling[at]) { continue }
+    if spelling[at..].first_where(c => not is_gap(c)) is some(next) and is_digit(next) {
       return true
     }
   }
@@ -121,5 +120,5 @@ fn starts_with_lone_letter(link: [Char]) -> Bool {
   link is ['a'..='z', second, ..]
     and is_space(second)
     and link[1..].first_where(c => not is_space(c)) is some(next)
-    and unicode.is_digit(next)
+    and is_digit(next)
 }
