@@ -1080,6 +1080,47 @@ test "a subscript is a digit, and a superscript isn't" with scenarios {
   expect_report("2004 MN\n2004 MN4\n2012 DA₁\n2012 DA₁₄\nM3", log, expected)
 }
 
+test "a shorter reading that lacks a space or a hyphen isn't one to run on past" with scenarios {
+  log = """
+    BD+05 1668
+    BD+5 1668
+    BD+16 1592
+    Sh2-1 5 subs
+    Sh21 5 subs
+    M3 1 hour before it set
+    """
+  expected = """
+    Entries (6)
+      undated     log:1  BD+05 1668
+      undated     log:2  BD+05 1668
+      undated     log:3  BD+16 1592
+      undated     log:4  Sh2-15
+      undated     log:5  Sh2-15
+      undated     log:6  M31
+
+    Objects observed (4 of 8)
+      BD+05 1668 (2 entries)
+        undated     log:1  BD+05 1668
+        undated     log:2  BD+5 1668
+      BD+16 1592 (1 entry)
+        undated     log:3  BD+16 1592
+      Sh2-15 (2 entries)
+        undated     log:4  Sh2-1 5 subs
+        undated     log:5  Sh21 5 subs
+      M31 (1 entry)
+        undated     log:6  M3 1 hour before it set
+
+    Unknown designations (0)
+
+    Links to check (3)
+      log:4  "Sh2-1 5" was read as Sh2-15, not Sh2-1
+      log:5  "Sh21 5" was read as Sh2-15
+      log:6  "M3 1" was read as M31, not M3
+
+    """
+  expect_report("BD+05 1668\nBD+00 5\nBD+16 1592\nBD+01 6\nSh2-1\nSh2-15\nM3\nM31", log, expected)
+}
+
 // The tests below compare the whole report with the plain version's.
 const objects: plain.Names = [
   ["M3", "NGC 5272"],
