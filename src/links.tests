@@ -336,6 +336,17 @@ test "an entry is linked to the object of its own numbers, or is listed to check
   }
 }
 
+test "stars that are logged as the catalog spells them have nothing to check" {
+  set_time_limit(120s)
+  names = stars(List.filled_by(30, zone => zone), 40, each(" ", "-"))
+  linker = Linker(parse(names.join("\n")))
+  for at, name in names {
+    links = linker.link(characters(name))
+    expect (name, links.objects.map(object => Int(object))) == (name, [at])
+    expect (name, links.doubts) == (name, [])
+  }
+}
+
 // Each way to put spaces between a number's digits.
 fn spacings(digits: Str) -> List<Text> {
   if digits.size == 1 { return [digits] }
@@ -457,6 +468,21 @@ test "a link is doubted once, if the catalog never spells it so" (listed: Listed
   links = linker.link(characters("saw {used.text()} hours in"))
   expect links.objects.size == 1
   expect links.doubts.size == if is_split or is_joined or is_stray { 1 } else { 0 }
+}
+
+test "a link runs on past a shorter reading unless that joins digits which its catalog splits" (
+  listed: Listed,
+  used: Spelling,
+) {
+  is_joined = [1, 2].any(at => {
+    used.gaps[at] is :nothing and listed.all(other => other.gaps[at] is not :nothing)
+  })
+
+  linker = Linker(parse("{listed.map(other => other.text()).join(" | ")}\nM123 4"))
+  doubts = linker.link(characters("{used.text()} 4")).doubts
+  passed_over = doubts.filter_map(doubt => doubt.passed_over).map(object => Int(object))
+  expected: List<Int> = if is_joined { [] } else { [0] }
+  expect passed_over == expected and doubts.size <= 1
 }
 
 test "a warning never changes what's linked" (pieces: List<Piece>) {

@@ -269,8 +269,11 @@ pub fn Rules.link(self, text: [Char]) -> Outcome {
   outcome.mentions.sort_by(((span, _)) => span.start)
   for (span, object) in outcome.mentions {
     _ = outcome.objects.push_unique(object)
-    rivals = @readings(text, span.start)
-      .filter(((end, other)) => { other != object and text[end - 1].is_digit() })
+    rivals = @readings(text, span.start).filter(((end, other)) => {
+      other != object
+        and text[end - 1].is_digit()
+        and not @lacks_a_split(text[span.start..end], other)
+    })
 
     for (_, other) in rivals.reversed() { outcome.doubts.push((span, object, other)) }
     if rivals.is_empty() and @is_spelled_oddly(text[span.start..span.end], object) {
