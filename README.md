@@ -148,7 +148,9 @@ The guesses can be wrong either way:
 ## Links to check
 Spaces inside a designation never matter and the longest reading wins, so ordinary text can spell one by
 chance. Such a link is still made, but it's listed under "Links to check" if:
-- It runs on past the number of another object, as in `"M3 1" was read as M31, not M3`.
+- It runs on past the number of another object, as in `"M3 1" was read as M31, not M3`. A shorter reading
+  that itself lacks a space or a hyphen, as in the third rule, doesn't count. So `BD+16 1592` doesn't run on
+  past BD+01 6.
 - It has a space or a hyphen between two digits, where no catalog spelling of that designation has
   either, as in `"M4 2" was read as M42`.
 - It has two digits together, where every catalog spelling of that designation has a space or a hyphen

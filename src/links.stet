@@ -261,7 +261,7 @@ fn doubts_about(
   catalog: Catalog,
   text: [Char],
 ) -> List<Doubt> {
-  var doubts = matches.filter_map(found => doubt_from(found, mentions, text))
+  var doubts = matches.filter_map(found => doubt_from(found, mentions, catalog, text))
   doubted = Set.of(doubts.map(doubt => doubt.mention.span.start))
   for mention in mentions {
     if doubted.has(mention.span.start) { continue }
@@ -275,10 +275,14 @@ fn doubts_about(
 }
 
 // The mentions have to be in order of their starts.
-fn doubt_from(found: Mention, mentions: [Mention], text: [Char]) -> Doubt? {
+fn doubt_from(found: Mention, mentions: [Mention], catalog: Catalog, text: [Char]) -> Doubt? {
   mention = try mentions.get(mentions.partition_point(each => each.span.start < found.span.start))
   is_rival = mention.span.start == found.span.start and mention.object != found.object
   if not is_rival or not is_digit(text[found.span.end - 1]) { return none }
+
+  // "BD+16 1592" starts with a reading of BD+01 6, but not one that anybody would have meant.
+  shorter = text[found.span.start..found.span.end]
+  if catalog.spellings.lacks_split(shorter, found.object) { return none }
   Doubt { mention, passed_over: found.object }
 }
 
