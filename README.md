@@ -205,6 +205,8 @@ not PK 1-6.1.
   link, an unknown token or a token that was read as a list.† No unknown token is in the catalog. It's
   only tested that a mistyped prefix counts, which part of a designation is its prefix, just where a
   token starts and ends, when it takes in a further number, and that nothing else is called unknown.
+- A link that was found to join digits which the catalog keeps apart has a link to check that starts where it
+  does. Finding those digits is only tested.
 - Shorthand takes away no link, and doesn't change the links to check. Each designation that a list was
   read as is linked if the catalog has it, and is unknown otherwise. With `--no-shorthand`, no list is
   read, and an entry has just its own links and unknown tokens.
@@ -224,8 +226,8 @@ extra/multi_search, or of the lines that call it, so it's tested here, against t
   order, and no other.
 - Each unknown token is listed once, with every entry that has it, once, and no other. It's only tested
   that different tokens are never merged into one.
-- Each link that was chosen to be checked is listed. Choosing them, and what their lines say, are only
-  tested.
+- Each link that was chosen to be checked is listed. The other rules for choosing them, and what their lines
+  say, are only tested.
 - Each list that was read is quoted, with a name for each of its numbers.
 
 Those claims are about the bytes that go to standard output, when writing them succeeds. It's only tested

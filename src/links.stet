@@ -65,6 +65,14 @@ spec fn is_token_or_with_id(span: Span, token: Span, text: [Char]) -> Bool {
     and (span.end == token.end or (id_after(text, token) is some(id) and span.end == id.end))
 }
 
+fn joins_digits(mention: Mention, catalog: Catalog, text: [Char]) -> Bool {
+  catalog.spellings.lacks_split(text[mention.span.start..mention.span.end], mention.object)
+}
+
+spec fn is_doubted(mention: Mention, doubts: [Doubt]) -> Bool {
+  any doubt in doubts { doubt.mention.span.start == mention.span.start }
+}
+
 pub fn Linker.link(self, text: [Char]) -> Links {
   // Each mention is a designation of its object, with no letter or digit on either side.
   claim every mention in result.mentions { is_genuine(mention, @catalog, text) }
@@ -134,6 +142,11 @@ pub fn Linker.link(self, text: [Char]) -> Links {
 
   // Nothing in the catalog is called unknown.
   claim every span in result.unknown { @catalog.object_named(text[span.start..span.end]) is none }
+
+  // A link that joins digits which the catalog always keeps apart is doubted.
+  claim every mention in result.mentions {
+    if joins_digits(mention, @catalog, text) { is_doubted(mention, result.doubts) }
+  }
 
   keyed = KeyedText(text)
   matches = @matches_in(text, keyed)
@@ -261,9 +274,21 @@ fn doubts_about(
   catalog: Catalog,
   text: [Char],
 ) -> List<Doubt> {
+  claim every mention in mentions {
+    if joins_digits(mention, catalog, text) { is_doubted(mention, result) }
+  }
+
   var doubts = matches.filter_map(found => doubt_from(found, mentions, catalog, text))
   doubted = Set.of(doubts.map(doubt => doubt.mention.span.start))
-  for mention in mentions {
+  for done, mention in mentions {
+    invariant every start in doubted {
+      any doubt in doubts { doubt.mention.span.start == start }
+    }
+
+    invariant every each in mentions[..done] {
+      if joins_digits(each, catalog, text) { is_doubted(each, doubts) }
+    }
+
     if doubted.has(mention.span.start) { continue }
     if catalog.spellings.is_unusual(text[mention.span.start..mention.span.end], mention.object) {
       doubts.push(Doubt { mention, passed_over: none })
@@ -281,8 +306,7 @@ fn doubt_from(found: Mention, mentions: [Mention], catalog: Catalog, text: [Char
   if not is_rival or not is_digit(text[found.span.end - 1]) { return none }
 
   // "BD+16 1592" starts with a reading of BD+01 6, but not one that anybody would have meant.
-  shorter = text[found.span.start..found.span.end]
-  if catalog.spellings.lacks_split(shorter, found.object) { return none }
+  if joins_digits(found, catalog, text) { return none }
   Doubt { mention, passed_over: found.object }
 }
 

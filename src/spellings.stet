@@ -59,6 +59,8 @@ pub fn Spellings.lacks_split(self, link: [Char], object: ObjectId) -> Bool {
 // Whether a link lacks a split, or has a split or a lone small letter that no spelling of its
 // designation has.
 pub fn Spellings.is_unusual(self, link: [Char], object: ObjectId) -> Bool {
+  claim if @lacks_split(link, object) { result }
+
   if starts_with_lone_letter(link) and not @uncapitalized.has(designation_of(link, object)) {
     return true
   }
