@@ -85,6 +85,24 @@ seq -f 'NGC %04g' 50000 | "$PROGRAM" padded - > report
 sed -n 's/^  undated     stdin:[0-9]*  //p' report | cmp - padded
 expect_line 'Unknown designations (0)'
 
+# 80,000 stars of 20 zones, logged as the catalog spells them, each link their own with no warning.
+awk 'BEGIN { for (z = 0; z < 20; z++) for (n = 1; n <= 4000; n++) printf "BD+%02d %d\n", z, n }' > stars
+"$PROGRAM" stars stars > report
+sed -n 's/^  undated     stars:[0-9]*  //p' report | cmp - stars
+test "$(tail -n 1 report)" = 'Unknown designations (0)'
+
+# Without their spaces, they link the same stars, and each is listed to check once.
+tr -d ' ' < stars | "$PROGRAM" stars - > report
+sed -n 's/^  undated     stdin:[0-9]*  //p' report | cmp - stars
+expect_line 'Links to check (80000)'
+
+# The time mustn't grow with the square of a designation's splits, or of the marks before a date.
+printf 'Q%s\n' "$(yes '0 1' | head -n 100000 | tr '\n' ' ')" > split
+{ yes '•' | head -n 500000 | tr -d '\n'; printf '2026-09-13 '; tr -d ' ' < split; } > joined
+"$PROGRAM" split joined > report
+grep -q '^  2026-09-13  joined:1  Q0 1 0 1' report
+expect_line 'Links to check (1)'
+
 code=0
 "$PROGRAM" catalog missing 2> errors || code=$?
 test "$code" = 2
