@@ -84,7 +84,7 @@ one that's all zeros is 0. No other zero is ignored, so `NGC 2240` and `NGC 2024
   several, as `Field 007` does there, it's treated as one that the catalog lacks.
 - **A zone of zeros has to be written exactly.** Where a catalog spelling has a number that's all zeros, then
   spaces or hyphens, and then another number, ignoring padding never leads to it. So `bd+00-16` links
-  BD+00 16, but `BD+16 1592` and `BD+0 16` don't. List `BD+0 16` as a variant if you write that.
+  BD+00 16, but `BD+16 1592` and `BD+0 16` don't.
 - **A padded link is like any other,** with or without `--no-shorthand`. It can start a list, whose numbers
   are looked up in the same way. Padding alone never puts a link under "Links to check", or takes one off.
 - **The report** quotes the log as it's written, and names each object as the catalog does. Unknown
@@ -97,6 +97,7 @@ These rules have limits:
   if the catalog has that, with a line to check. List such spellings as variants.
 - Only the catalog's spaces mark a zone of zeros. So a log's `BD+00 16` links BD+01 6 if the catalog has only
   that star, with a line to check. And a catalog's `BD+0016` is just BD+16 with padding, even as a variant.
+- You can list `BD+0 16` as a variant, but not if the catalog has BD+01 6, which is the same designation.
 - All of such a spelling's zeros have to be exact, and any run of zeros counts, even decimals. So
   `MCG+1-00-011` doesn't link MCG+01-00-011, nor `PN G1.0-02.6` PN G001.0-02.6.
 - Shorthand counts digits as they're written, so `M081/82` has M82 but `M081, 82` has no list.
@@ -169,7 +170,8 @@ are in the order that its links start.
 - Some mentions may be neither linked nor listed: `NGC/224`, a prefix with a tab or an em dash after it,
   a number after the end of a list, and `4U 1700-37` if the catalog has nothing from 4U.
 - An unknown token doesn't take in a further number of under five digits, so `BD+16 1592` is listed as
-  `BD+16`.
+  `BD+16`. If the catalog has BD+01 6, it links that instead, with a line to check.
+- Only a list's first link can be listed to check, so `Sh 21, 29` has a line for Sh2-1 and none for Sh2-9.
 - A catalog of long ids can have about 500,000 objects (see "Size").
 
 ## What's proved
@@ -205,8 +207,8 @@ not PK 1-6.1.
   link, an unknown token or a token that was read as a list.† No unknown token is in the catalog. It's
   only tested that a mistyped prefix counts, which part of a designation is its prefix, just where a
   token starts and ends, when it takes in a further number, and that nothing else is called unknown.
-- A link that was found to join digits which the catalog keeps apart has a link to check that starts where it
-  does. Finding those digits is only tested.
+- Where a link was found to join digits that the catalog keeps apart, a link to check starts. Finding those
+  digits is only tested.
 - Shorthand takes away no link, and doesn't change the links to check. Each designation that a list was
   read as is linked if the catalog has it, and is unknown otherwise. With `--no-shorthand`, no list is
   read, and an entry has just its own links and unknown tokens.
@@ -241,7 +243,8 @@ are checked at run time, and the proofs say nothing of a run that stops there or
 ## Size
 Everything is held in memory. 100,000 entries against 50,000 objects take about a second and 130 MB, and
 a million against a million take about ten seconds and 2 GB, or 2.3 GB if each has a short list. If every
-number in the catalog is padded, it's about a fifth slower and takes a tenth more memory.
+number in the catalog is padded, it's about a fifth slower and takes a tenth more memory. A
+million stars such as BD+16 1592, each logged once, take about six seconds and 800 MB.
 
 Long ids take far more. 100,000 objects that each have a Gaia and a 2MASS id take 800 MB, and 500,000
 take nearly 4 GB. A catalog whose search tables would take over 4 GB is refused.
