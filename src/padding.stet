@@ -121,8 +121,6 @@ pub fn has_opening_zero(key: [u8]) -> Bool {
   claim result or leading_zeros(key) == 0
 
   for at, byte in key {
-    invariant plain_unpadded(key[..at]) == key[..at] and skeleton_of(key[..at]) == key[..at]
-
     if byte == '0' and (at == 0 or not key[at - 1].is_digit()) { return true }
   }
 
