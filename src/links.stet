@@ -156,6 +156,12 @@ pub fn Linker.link(self, text: [Char]) -> Links {
   unlinked = link_tokens(edit mentions, tokens, chosen, matches, @catalog, text)
   mentions.sort_by(mention => mention.span.start)
   unknown = with_ids(unlinked, mentions, @catalog, text)
+
+  // Without this step, the claim about tokens takes a long search.
+  prove every token in unlinked {
+    any span in unknown { is_token_or_with_id(span, token, text) }
+  }
+
   objects = Set.of(mentions.map(mention => mention.object)).keys()
   doubts = doubts_about(mentions, matches, @catalog, text)
   Links { mentions, objects, unknown, doubts }
