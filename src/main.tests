@@ -50,6 +50,75 @@ test "a season's report" with scenarios {
   })
 }
 
+test "logs are merged by date, and otherwise stay in the order given" with scenarios {
+  expected = """
+    Entries (7)
+      undated     stdin:1  (no object)
+      undated     sep:1  M31
+      2026-09-12  stdin:2  M3
+      2026-09-12  sep:3  (no object)
+      2026-10-03  oct:1  M31
+      2026-10-03  oct:2  M3
+      2026-10-03  sep:2  M3
+
+    Objects observed (2 of 3)
+      M3 (3 entries)
+        2026-09-12  stdin:2  NGC 5272
+        2026-10-03  oct:2  00:10 m-3
+        2026-10-03  sep:2  19:00 M3
+      M31 (2 entries)
+        undated     sep:1  Andromeda Galaxy, from memory
+        2026-10-03  oct:1  23:50 M31 (NGC 224), M32 too
+
+    Unknown designations (1)
+      m 32  stdin:1, oct:1
+
+    """
+  with_tool(() => {
+    write_file("catalog", "M3 | NGC 5272\nM31 | NGC 224 | Andromeda Galaxy\nM57\n")
+    write_file("oct", "2026-10-03 23:50 M31 (NGC 224), M32 too\n00:10 m-3\n")
+    write_file("sep", "Andromeda Galaxy, from memory\n2026-10-03 19:00 M3\n2026-09-12 clouds\n")
+    result = run_command("catalog oct - sep", input: "m 32 again\n2026-09-12 NGC 5272\n")
+    expect result == CommandResult { stdout: expected }
+  })
+}
+
+test "a log that has no entry gives an empty report" with scenarios {
+  expected = "Entries (0)\n\nObjects observed (0 of 1)\n\nUnknown designations (0)\n"
+  expect_report("M31\n", "\n2026-09-12\n\n", expected)
+}
+
+test "files can come from a spreadsheet, and a log that's named twice counts twice" with scenarios {
+  expected = """
+    Entries (4)
+      2026-11-02  log:2  M1
+      2026-11-02  log:3  M31
+      2026-11-02  log:2  M1
+      2026-11-02  log:3  M31
+
+    Objects observed (2 of 2)
+      M1 (2 entries)
+        2026-11-02  log:2  crab-nebula faint
+        2026-11-02  log:2  crab-nebula faint
+      M31 (2 entries)
+        2026-11-02  log:3  M2 and M31
+        2026-11-02  log:3  M2 and M31
+
+    Unknown designations (1)
+      M2  log:3, log:3
+
+    """
+  with_tool(() => {
+    write_file(
+      "catalog",
+      "\u{feff}# Messier\r\n\r\nM1\tNGC 1952 || Crab Nebula |\r\n  # M2\r\nM31 | M 31 | m-31\r\n",
+    )
+    write_file("log", "\u{feff}2026-11-02\r\ncrab-nebula\tfaint\rM2 and M31\r\n")
+    result = run_command("catalog log log")
+    expect result == CommandResult { stdout: expected }
+  })
+}
+
 test "- is standard input, and any line ending will do" with scenarios {
   with_tool(() => {
     report = run_command("sky -", input: "\u{feff}M3\rNGC 22\r\nM31").stdout
@@ -71,6 +140,15 @@ test "input that can't be used is refused, with no report" with scenarios {
     )
 
     expect run_command("sky").exit_code == 2
+  })
+}
+
+test "a catalog is refused if two lines differ only in spaces and hyphens" with scenarios {
+  with_tool(() => {
+    write_file("catalog", "M17 | Swan Nebula\nM 1-7\n")
+    write_file("log", "M17\n")
+    expect run_command("catalog log")
+      == refusal("catalog:2: \"M 1-7\" already names M17, on line 1")
   })
 }
 

@@ -178,3 +178,45 @@ test "padding neither adds a link to check nor takes one off" with scenarios {
     """
   expect_report("M31\nM3", log, expected)
 }
+
+test "a link's spaces are compared with the catalog's place by place, even among zeros"
+    with scenarios {
+  log = """
+    BD+00 16
+    BD+0 016
+    BD+0016
+    BD+0 27 is red
+    PN G1.0-02.6
+    Sh2-15 5 times
+    """
+  expected = """
+    Entries (6)
+      undated     log:1  BD+00 16
+      undated     log:2  BD+00 16
+      undated     log:3  BD+00 16
+      undated     log:4  BD+00 27
+      undated     log:5  (no object)
+      undated     log:6  Sh2-155
+
+    Objects observed (3 of 4)
+      BD+00 16 (3 entries)
+        undated     log:1  BD+00 16
+        undated     log:2  BD+0 016
+        undated     log:3  BD+0016
+      BD+00 27 (1 entry)
+        undated     log:4  BD+0 27 is red
+      Sh2-155 (1 entry)
+        undated     log:6  Sh2-15 5 times
+
+    Unknown designations (1)
+      PN G1.0-02.6  log:5
+
+    Links to check (3)
+      log:2  "BD+0 016" was read as BD+00 16
+      log:3  "BD+0016" was read as BD+00 16
+      log:6  "Sh2-15 5" was read as Sh2-155
+
+    """
+  names = "BD+00 16\nBD+00 27 | BD+0 27\nPN G001.0-02.6\nSh2-155"
+  expect_report(names, log, expected)
+}

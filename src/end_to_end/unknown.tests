@@ -12,6 +12,38 @@ test "an unknown token is listed once, with each entry that has it" with scenari
   })
 }
 
+test "a prefix can be common, mistyped or in capitals, but not an ordinary word" with scenarios {
+  log = """
+    Mesier 31, ncg 224 and Kembel 1
+    Pismis 24 and kemble 2
+    Mel. 111, Abell 426, XYZ 12 and xyz13
+    saw 3, Mesiar 31, ISO 800, SQM 21 and x200
+    """
+  expected = """
+    Entries (4)
+      undated     log:1  (no object)
+      undated     log:2  (no object)
+      undated     log:3  (no object)
+      undated     log:4  (no object)
+
+    Objects observed (0 of 3)
+
+    Unknown designations (9)
+      Mesier 31  log:1
+      ncg 224  log:1
+      Kembel 1  log:1
+      Pismis 24  log:2
+      kemble 2  log:2
+      Mel. 111  log:3
+      Abell 426  log:3
+      XYZ 12  log:3
+      xyz13  log:3
+
+    """
+  names = "M31 | Messier 31\nKemble 1\nPişmiş 24"
+  expect_report(names, log, expected)
+}
+
 test "a colon between a prefix and its number doesn't hide a token" with scenarios {
   log = """
     NGC: 224, Seeing: 3, ISO: 800
