@@ -1,4 +1,5 @@
 import ./plain
+import ./short_texts { all_texts }
 
 fn name_of(catalog: Catalog, spelling: Str) -> Text? {
   catalog.objects[try catalog.object_named(characters(spelling))].name
@@ -27,12 +28,6 @@ test "spellings that differ only in padding can be on different lines" {
   catalog = parse(lines.join("\n"))
   for line in lines { expect name_of(catalog, line) == line }
   expect name_of(catalog, "F0007") is none
-}
-
-// Every text of up to this many pieces.
-fn all_texts(pieces: [Str], most: Size) -> List<Text> {
-  if most == 0 { return [""] }
-  [""] + all_texts(pieces, most - 1).flat_map(text => pieces.map(piece => "{text}{piece}"))
 }
 
 fn expect_plain_owners(objects: plain.Names, spellings: [Text]) {

@@ -3,6 +3,7 @@ import unicode
 import ./catalog { InvalidCatalog, parse }
 import ./designation { characters, text_of }
 import ./plain
+import ./short_texts { all_texts }
 
 const sky = """
   M3
@@ -215,16 +216,13 @@ test "agrees with a plain search" (pieces: List<Piece>) {
   expect_plain_links(Linker(parse(crowded_catalog())), plain.Rules(crowded), line)
 }
 
-test "agrees with a plain search on every text of four pieces" {
+test "agrees with a plain search on every text of up to four pieces" {
   set_time_limit(120s)
   linker = Linker(parse(crowded_catalog()))
   rules = plain.Rules(crowded)
-  var lines: List<Text> = [""]
-  for _ in 0..4 {
-    lines = lines.flat_map(line => Piece.all.map(piece => "{line}{piece.text}"))
+  for line in all_texts(Piece.all.map(piece => piece.text), 4) {
+    expect_plain_links(linker, rules, line)
   }
-
-  for line in lines { expect_plain_links(linker, rules, line) }
 }
 
 // This catalog has a zero in each place where one can be, and designations that only padding parts.
@@ -252,12 +250,7 @@ test "agrees with a plain search on every short text of zeros and their neighbor
   set_time_limit(120s)
   linker = Linker(parse(plain.catalog_text(zeroed)))
   rules = plain.Rules(zeroed)
-  var lines: List<Text> = [""]
-  for _ in 0..6 {
-    lines = lines.flat_map(line => zeroed_pieces[..5].map(piece => "{line}{piece}"))
-  }
-
-  for line in lines { expect_plain_links(linker, rules, line) }
+  for line in all_texts(zeroed_pieces[..5], 6) { expect_plain_links(linker, rules, line) }
 }
 
 test "agrees with a plain search on longer ones" (seed: u32) {

@@ -1,5 +1,6 @@
 import ./designation { characters, key_of }
 import ./plain
+import ./short_texts { all_texts }
 
 fn short(spelling: Str) -> Text { unpadded(key_of(characters(spelling))).utf8_lossy() }
 
@@ -28,11 +29,7 @@ test "spaces and hyphens neither make padding nor hide it" {
 }
 
 test "agrees with the plain version on every short key" {
-  var keys: List<Text> = [""]
-  for _ in 0..7 {
-    keys = keys.flat_map(key => ["0", "1", ".", "a"].map(next => "{key}{next}"))
-    for key in keys {
-      expect (key, unpadded(key).utf8_lossy()) == (key, plain.unpadded(key))
-    }
+  for key in all_texts(["0", "1", ".", "a"], 7) {
+    expect (key, unpadded(key).utf8_lossy()) == (key, plain.unpadded(key))
   }
 }

@@ -1,6 +1,7 @@
 import random
 import ./designation { characters, is_gap, key_of, text_of }
 import ./plain
+import ./short_texts { all_texts }
 
 // This is the condition `misses_nothing_in`, and also that nothing else is found.
 fn expect_every_occurrence(keys: [Key], bytes: [u8]) {
@@ -81,9 +82,14 @@ test "zeros after a key aren't tried, unless its last number is 0" {
   expect padded_finds("Orion", "0 0 Orion 0 0") == ["Orion"]
 }
 
-type Part = zero | one | point | letter
+table Part | text: Str {
+  zero     | "0"
+  one      | "1"
+  point    | "."
+  letter   | "a"
+}
 
-fn spelled(parts: [Part]) -> Text { parts.map(part => ["0", "1", ".", "a"][Int(part)]).join("") }
+fn spelled(parts: [Part]) -> Text { parts.map(part => part.text).join("") }
 
 fn expect_every_padding(search: PaddedSearch, keys: [Text], line: Str) {
   wanted = Set.of(keys.map(key => plain.unpadded(key)))
@@ -110,13 +116,9 @@ test "every padding of every key is found once" (words: List<Word>, line: List<P
 
 test "every padding of any short key is found in any short text" {
   set_time_limit(120s)
-  var texts: List<Text> = [""], keys = List<Text>()
-  for size in 1..=5 {
-    texts = texts.flat_map(text => Part.all.map(part => text + spelled([part])))
-    if size <= 3 { keys.append(texts) }
-  }
-
-  for key in keys {
+  pieces = Part.all.map(part => part.text)
+  texts = all_texts(pieces, 5)
+  for key in all_texts(pieces, 3)[1..] {
     search = PaddedSearch([copy key.bytes])
     for text in texts { expect_every_padding(search, [key], text) }
   }

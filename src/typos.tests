@@ -1,13 +1,7 @@
 import ./plain
+import ./short_texts { all_texts }
 
-fn short_words() -> List<Text> {
-  var words: List<Text> = [""]
-  for _ in 0..7 {
-    words = [""] + words.flat_map(word => ["{word}a", "{word}b", "{word}c"])
-  }
-
-  words
-}
+fn short_words() -> List<Text> { all_texts(["a", "b", "c"], 7) }
 
 const prefixes: [Str] = ["ab", "abc", "aab", "abca", "abcab", "abbca", "aabcca", "abcabca"]
 
