@@ -23,6 +23,7 @@ test "what isn't shaped like a date is text" {
     "2026-09-123 M1",
     "2026-09-1٣",
     "2026-09-1₃",
+    "2026-09-12₃",
     "2026-009-12",
     "12026-09-12",
     "26-09-12",
@@ -74,14 +75,14 @@ test "a date that doesn't exist is refused" {
   }
 }
 
-table Padding | text: Str {
-  nothing     | ""
-  space       | " "
-  tab         | "\t"
-  no_break    | "\u{a0}"
-  byte_order  | "\u{feff}"
-  direction   | "\u{200e}"
-  zero_width  | "\u{200b}"
+table Blank  | text: Str {
+  nothing    | ""
+  space      | " "
+  tab        | "\t"
+  no_break   | "\u{a0}"
+  byte_order | "\u{feff}"
+  direction  | "\u{200e}"
+  zero_width | "\u{200b}"
 }
 
 table Opening | text: Str {
@@ -123,9 +124,9 @@ data WrittenDate {
   day: time.Date,
   is_padded: [Bool; 2],
   joiners: Joiners,
-  before: List<(Opening?, Padding)>,
+  before: List<(Opening?, Blank)>,
   closing: List<Closing>,
-  after: List<Padding>,
+  after: List<Blank>,
 }
 
 fn WrittenDate.text(self, is_year_last: Bool = false) -> Text {
@@ -139,11 +140,14 @@ fn WrittenDate.text(self, is_year_last: Bool = false) -> Text {
   }
 
   numbers = if is_year_last { [day, month, year] } else { [year, month, day] }
-  before = @before.map(((mark, padding)) => "{mark?.text else ""}{padding.text}").join("")
+  before = @before.map(((mark, blank)) => "{mark?.text else ""}{blank.text}").join("")
   closing = @closing.map(mark => mark.text).join("")
-  after = @after.map(padding => padding.text).join("")
+  after = @after.map(blank => blank.text).join("")
   "{before}{numbers[0]}{first}{numbers[1]}{second}{numbers[2]}{closing}{after}"
 }
+
+// README.md's digits, written out so that a slip in the program's own test of them would show.
+fn counts_as_digit(c: Char) -> Bool { unicode.is_digit(c) or c is '₀'..='₉' }
 
 test "nothing below a date is filed under an earlier one" (
   date: WrittenDate,
@@ -151,7 +155,7 @@ test "nothing below a date is filed under an earlier one" (
   rest: Text,
 ) {
   // A digit would make the date's last number a longer one, so there's a comma before one.
-  comma = if rest.chars.first() is some(c) and unicode.is_digit(c) { "," } else { "" }
+  comma = if rest.chars.first() is some(c) and counts_as_digit(c) { "," } else { "" }
   line = "{date.text(is_year_last)}{comma}{rest.replace("\n", " ")}"
   entries = parse("log", "2026-09-12\n{line}\nM1")
   expected: time.Date? = if is_year_last { none } else { date.day }
@@ -163,16 +167,15 @@ test "a date counts after any character but a letter or a digit" {
   for code in 0..0x2_0000 {
     c = Char.of(u32(code)) else continue
     if c == '\n' { continue }
-    is_digit = unicode.is_digit(c) or c is '₀'..='₉'
-    is_mark = unicode.is_default_ignorable(c) or not (unicode.is_letter(c) or is_digit)
+    is_mark = unicode.is_default_ignorable(c) or not (unicode.is_letter(c) or counts_as_digit(c))
     expected = if is_mark { "2|2026-09-13|M1" } else { "2|2026-09-12|{c} 2026-09-13 M1" }
     expect (c, summary("2026-09-12\n{c} 2026-09-13 M1")) == (c, [expected])
   }
 }
 
 test "a line that shows only a date, or nothing, isn't an entry" (date: WrittenDate) {
-  blank = date.before.map(((_, padding)) => padding.text).join("")
-  expect summary("{date.text()}\n{blank}\nM1") == ["3|{date.day}|M1"]
+  blanks = date.before.map(((_, blank)) => blank.text).join("")
+  expect summary("{date.text()}\n{blanks}\nM1") == ["3|{date.day}|M1"]
 }
 
 test "a line whose date has its year last stays whole" (date: WrittenDate) {
