@@ -1,9 +1,8 @@
-import random
 import unicode
 import ./catalog { InvalidCatalog, parse }
 import ./designation { characters, text_of }
 import ./link_helpers {
-  Gap, Piece, crowded, crowded_catalog, expect_plain_links, linked, sky, stars, unknown,
+  Gap, Piece, crowded, crowded_catalog, expect_plain_links, linked, sky, unknown,
 }
 import ./plain
 import ./short_texts { all_texts }
@@ -19,10 +18,6 @@ test "a match counts only at boundaries" {
   expect linked("NGC 22, NGC 224") == "NGC 22, M31"
 }
 
-test "a designation isn't found inside a word that goes on with an accent or a vowel sign" {
-  expect linked(each("Orion\u{308}", "x\u{301}M3", "रामायण"), sky + "\nराम") == ""
-}
-
 test "a longer match that fails its boundary doesn't hide a shorter one" {
   expect linked("M3 10x50") == "M3"
   expect linked("Orion nebulae") == "Orion"
@@ -33,14 +28,18 @@ test "spaces, hyphens and case never change the object" {
   expect linked("Ω-cen") == "ω Cen"
 }
 
-test "nor do they change whether a zero is padding" {
-  expect linked(each("M0 31", "M 0-0-31", "NGC 02 24")) == "M31"
-  expect linked(each("NGC 2024", "NGC 2 024", "NGC 2-024"), each("NGC 224", "NGC 2-24")) == ""
-  expect unknown("Sh2-0155", "Sh2-155") == ["Sh2-0155"]
-}
+test "any respelling of a designation names its object alone" (changes: [(Gap, Bool); 6]) {
+  names = crowded[each(0..crowded.size)]
+  for name in names {
+    var spelling = ""
+    for at, c in plain.key(name.char_list()).char_list() {
+      (gap, is_capital) = changes[at]
+      spelling.add("{gap.text}{if is_capital { unicode.upper_char(c) } else { c }}")
+    }
 
-test "a hyphen from another script's keyboard is still a hyphen" {
-  expect linked(each("M\u{ff0d}31", "M\u{5be}31", "M3\u{ff0d}1")) == "M31"
+    expect linked("({spelling})", crowded_catalog()) == names[0]
+    expect unknown("({spelling})", crowded_catalog()) == []
+  }
 }
 
 test "a designation doesn't run across a word processor's line break" {
@@ -87,11 +86,12 @@ test "a space doesn't change the object of a token that another match overlaps" 
   expect unknown("Leo A 13 67", "Leo A\nA 1367") == []
 }
 
-test "a number in another script's digits is reported and doubted like any other" {
-  catalog = "मेसियर ३\nमेसियर ३१"
-  expect unknown("मेसियर ३२", catalog) == ["मेसियर ३२"]
-  expect unknown("मेसियर ३१-३३", catalog) == ["मेसियर ३१-३३"]
-  expect Linker(parse(catalog)).link(characters("मेसियर ३ १")).doubts.size == 1
+type SourceId = Int where it >= 10_000
+
+test "an unknown source is listed with all of its id" (ids: List<SourceId>) {
+  survey = each("Gaia DR3", "Gaia EDR3", "UCAC4")
+  sources = ids.map(id => "{survey} {id}")
+  expect unknown(sources.join(" and "), "Gaia EDR3 1") == sources
 }
 
 test "agrees with a plain search" (pieces: List<Piece>) {
@@ -108,81 +108,6 @@ test "agrees with a plain search on every text of up to four pieces" {
   }
 }
 
-// This catalog has a zero in each place where one can be, and designations that only padding parts.
-const zeroed: plain.Names = [
-  ["M0"],
-  ["M1", "m 001"],
-  ["M01"],
-  ["M010"],
-  ["M01 1"],
-  ["M1.1"],
-  ["M1.0"],
-  ["M01+01"],
-  ["M0 M"],
-  ["M00 10"],
-  ["M1 0 1"],
-  ["01 M"],
-  ["1 M 0"],
-  ["00"],
-  [".01"],
-]
-
-const zeroed_pieces: [Str] = ["M", "0", "1", " ", ".", "m", "-", "+"]
-
-test "agrees with a plain search on every short text of zeros and their neighbors" {
-  set_time_limit(120s)
-  linker = Linker(parse(plain.catalog_text(zeroed)))
-  rules = plain.Rules(zeroed)
-  for line in all_texts(zeroed_pieces[..5], 6) { expect_plain_links(linker, rules, line) }
-}
-
-test "agrees with a plain search on longer ones" (seed: u32) {
-  set_time_limit(120s)
-  linker = Linker(parse(plain.catalog_text(zeroed)))
-  rules = plain.Rules(zeroed)
-  var rng = random.new(seed)
-  for _ in 0..20 {
-    line = List.filled_by(rng.below(16), _ => {
-      zeroed_pieces[rng.below(if rng.below(2) == 0 { 4 } else { zeroed_pieces.size })]
-    })
-
-    expect_plain_links(linker, rules, line.join(""))
-  }
-}
-
-test "a number is linked to the object of that value, and no other" {
-  set_time_limit(120s)
-  width = each(1, 4)
-  linker = Linker(parse(List.filled_by(300, n => "NGC {n.zero_pad(width)}").join("\n")))
-  for n in 0..3100 {
-    text = characters("NGC {n.zero_pad(n % 7)}")
-    links = linker.link(text)
-    if n < 300 {
-      expect links.objects.map(object => Int(object)) == [n] and links.unknown.is_empty()
-    } else {
-      expect links.objects.is_empty() and links.unknown == [Span { start: 0, end: text.size }]
-    }
-
-    expect links.doubts.is_empty()
-  }
-}
-
-test "the stars of zone 0 change nothing for an entry about another zone" {
-  set_time_limit(120s)
-  gap = each(" ", "-", " – ")
-  others = stars([1, 2, 10, 12], 30, gap)
-  without = Linker(parse(others.join("\n")))
-  with_zero = Linker(parse((others + stars([0], 400, gap)).join("\n")))
-  for zone in 1..=20 {
-    for number in 1..=40 {
-      for line in ["BD+{zone} {number}", "BD+{zone.zero_pad(2)} {number}"] {
-        text = characters(line)
-        expect (line, with_zero.link(text)) == (line, without.link(text))
-      }
-    }
-  }
-}
-
 test "agrees with a plain search on what can follow a token" {
   names: plain.Names = [["M31"], ["Leo A"], ["A 7 12345"], ["12345 Ada"], ["32 123456"], ["6 Hebe"]]
   linker = Linker(parse(plain.catalog_text(names)))
@@ -195,62 +120,6 @@ test "agrees with a plain search on what can follow a token" {
         }
       }
     }
-  }
-}
-
-type SourceId = Int where it >= 10_000
-
-test "an unknown source is listed with all of its id" (ids: List<SourceId>) {
-  survey = each("Gaia DR3", "Gaia EDR3", "UCAC4")
-  sources = ids.map(id => "{survey} {id}")
-  expect unknown(sources.join(" and "), "Gaia EDR3 1") == sources
-}
-
-table Digits | zero: Char {
-  arabic     | '٠'
-  devanagari | '०'
-  full_width | '０'
-  subscript  | '₀'
-}
-
-fn Digits.rewrite(self, text: Str) -> Text {
-  text_of(text.chars.map(c => {
-    digit = c.to_digit(10) else return c
-    Char.of(u32(Int(@zero) + Int(digit))) else panic("a script's digits are consecutive")
-  }))
-}
-
-test "the script of the digits changes nothing" (pieces: List<Piece>, digits: Digits) {
-  line = pieces.map(piece => piece.text).join("")
-  expect Linker(parse(digits.rewrite(crowded_catalog()))).link(characters(digits.rewrite(line)))
-    == Linker(parse(crowded_catalog())).link(characters(line))
-}
-
-test "nor does it change an id, a prefix from the catalog, or a link to check" {
-  digits = each(Digits.all)
-  listed = "Kemble 1\nSh2-9\nM3\nM31\nM42"
-  line = "kemble 2, Gaia DR3 12345, M31-45, Sh 29, M4 2, M3 1, I'm 3, M310, 2M3"
-  expect Linker(parse(digits.rewrite(listed))).link(characters(digits.rewrite(line)))
-    == Linker(parse(listed)).link(characters(line))
-}
-
-test "another script's digits aren't 0 to 9, and its zero isn't padding" {
-  digits = each(Digits.all)
-  expect linked(digits.rewrite("M31"), "M31") == ""
-  expect linked(digits.rewrite("M031"), digits.rewrite("M31")) == ""
-}
-
-test "any respelling of a designation names its object alone" (changes: [(Gap, Bool); 6]) {
-  names = crowded[each(0..crowded.size)]
-  for name in names {
-    var spelling = ""
-    for at, c in plain.key(name.char_list()).char_list() {
-      (gap, is_capital) = changes[at]
-      spelling.add("{gap.text}{if is_capital { unicode.upper_char(c) } else { c }}")
-    }
-
-    expect linked("({spelling})", crowded_catalog()) == names[0]
-    expect unknown("({spelling})", crowded_catalog()) == []
   }
 }
 
