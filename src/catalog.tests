@@ -49,7 +49,7 @@ test "padding leads to any short spelling just if it does in the plain version" 
   }
 }
 
-test "each spelling decides that for itself, whatever others there are and in any order" {
+test "whether padding leads to a spelling doesn't depend on the others, or on their order" {
   names = ["Q00 1", "Q0-0 - 1", "Q001", "Q0\u{a0}1", "Q01", "Q1", "Q1 0 1+1", "Q101+1", "Q101+01"]
   spellings = ["Q1", "Q01", "Q001", "Q0001", "Q101+1", "Q101+01", "Q0101+1"].map(name => "{name}")
   for a in names {

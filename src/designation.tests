@@ -4,7 +4,7 @@ test "spaces, hyphens and case are left out of a key" {
   expect key(each("NGC224", "ngc 224", "Ngc-224", "N G C - 2 2 4")) == "ngc224"
 }
 
-test "so are a word processor's spaces and hyphens" {
+test "a word processor's spaces and hyphens are left out of a key" {
   gap = each("\u{a0}", "\u{202f}", "\u{2011}", "–", "−", "\u{ad}", "\u{200b}")
   expect key("M{gap}31") == "m31"
 }
@@ -25,7 +25,7 @@ test "of all Unicode's spaces, dashes and breaks, just the spaces and hyphens ar
   expect kept == "\u{2014}\u{2015}\u{2e3a}\u{2e3b}\u{301c}\u{3030}\u{fe31}\u{fe58}"
 }
 
-test "other marks are part of a key" {
+test "marks that aren't spaces or hyphens are part of a key" {
   expect key("BD+16 1591") == "bd+161591"
   expect key("M3.1") == "m3.1"
   expect key("M3\t1") == "m3\t1"
@@ -44,7 +44,7 @@ test "a letter whose capital has a separate accent keeps its key" {
 }
 
 // The capital of the Turkish ı is I, which can't be both that and i.
-test "no other character's key changes with its case or its encoding" {
+test "only the Turkish ı has a key that changes with its case or its encoding" {
   set_time_limit(120s)
   var changed = ""
   for code in 0..0x2_0000 {
@@ -76,12 +76,12 @@ test "letters and digits of any script leave no boundary" {
   expect can_start_at(text, 0) and can_end_at(text, 3)
 }
 
-test "nor does an accent or a vowel sign that can't be composed with its letter" {
+test "an accent or a vowel sign that can't be composed with its letter leaves no boundary" {
   text = characters(each("\u{308}M\u{308}", "ाMा"))
   expect not can_start_at(text, 1) and not can_end_at(text, 2)
 }
 
-test "anything else is a boundary" {
+test "a space, a mark or a superscript is a boundary" {
   text = characters(each("\u{20e3}M\u{fe0f}", " M ", "(M)", "_M_", "-M-", "“M”", "¹M²"))
   expect can_start_at(text, 1) and can_end_at(text, 2)
 }

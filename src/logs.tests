@@ -47,7 +47,7 @@ test "a date that runs into a word counts, and stays in the text so that the wor
   expect summary("2026-09-11\n{line}") == ["2|2026-09-12|{line}"]
 }
 
-test "a short date counts too if it runs into a word, and its line stays whole" {
+test "a date with a one-digit day counts if it runs into a word, and its line stays whole" {
   line = each("2026-09-1é", "# 2026/9/1M31")
   expect summary("2026-08-31\n{line}") == ["2|2026-09-01|{line}"]
 }

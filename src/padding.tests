@@ -15,7 +15,7 @@ test "a number that's all zeros is 0" {
   expect short("G000.00+00.0") == "g0.00+0.0"
 }
 
-test "other zeros count" {
+test "zeros count later in a number, in decimals, at a key's start and in other scripts" {
   key = each("ngc2240", "ngc2024", "koi701.03", "07iris", "000", "m०३१")
   expect short(key) == key
   expect short("0957+0561") == "0957+561"

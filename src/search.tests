@@ -73,7 +73,7 @@ test "a key is found with any padding" {
   expect padded_finds(each("M31", "M031"), "M31, m-0031, M301") == ["M31", "m-0031"]
 }
 
-test "so is one that begins or ends with a zero, whatever is beside it" {
+test "a key that begins or ends with a zero is found, whatever is beside it" {
   expect padded_finds("0957+561", "{each("saw", "M3", "0")} 0957+0561").has("0957+0561")
   expect padded_finds("Field 0", "Field 000 7 times").has("Field 000")
 }

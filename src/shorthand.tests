@@ -20,7 +20,7 @@ test "each joiner joins, with any spaces around it" {
   expect read("M81{each("", " ", " \u{a0}")}{joiner}{each("", "  ")}82.") == ["M81 | M82"]
 }
 
-test "nothing else joins" {
+test "a space, a semicolon or a near miss of a joiner doesn't join" {
   expect read("M81{each(" ", "; ", " or ", ",, ", " And ", ",\t", " and, ", " andy ", "—")}82")
     == []
 }
@@ -70,7 +70,7 @@ test "a unit ends a list, unless it's after a slash" {
   }
 }
 
-test "so does a unit's sign, if it touches the number" {
+test "a unit's sign ends a list if it touches the number, unless that's after a slash" {
   sign = each("\"", "'", "’", "°", "%")
   expect read("M13, 20{sign}") == []
   expect read("M13, 20 {sign}") == ["M13 | M20"]
@@ -83,12 +83,12 @@ test "a short number after a slash replaces the last digits of the one before, a
   expect read("M108/95/6", "M108\nM95") == ["M108 | M95 | M96"]
 }
 
-test "it's taken as written if the catalog has only that reading" {
+test "a short number after a slash is taken as written if the catalog has only that reading" {
   expect read("M108/97", "M108\nM97") == ["M108 | M97"]
   expect read("M108/97", each("M108", "M108\nM197", "M108\nM97\nM197")) == ["M108 | M197"]
 }
 
-test "the catalog has a reading with any padding" {
+test "both readings of a short number are looked up with any padding" {
   expect read("M108/97", "M0108\nM097") == ["M108 | M97"]
   expect read("M108/97", "M108\nM97\nM0197") == ["M108 | M197"]
 }

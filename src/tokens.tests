@@ -12,13 +12,13 @@ test "a common prefix is recognized however it's written" {
   expect tokens("saw {token}.") == [token]
 }
 
-test "so is a prefix from the catalog, and the longest is taken" {
+test "a prefix from the catalog is recognized, and the longest is taken" {
   expect tokens("King 7 and Pismis Moreno 2") == []
   expect tokens("King 7 and Pismis Moreno 2", ["king 1", "Moreno 1", "Pismis-Moreno 1", "47 Tuc"])
     == ["King 7", "Pismis Moreno 2"]
 }
 
-test "any other word is a prefix if it's in capitals or touches the number" {
+test "an unknown word is a prefix if it's in capitals or touches the number" {
   expect tokens("NCG 224, xm31 and Kemble1") == ["NCG 224", "xm31", "Kemble1"]
 }
 
@@ -35,7 +35,7 @@ test "a prefix that the catalog abbreviates is known without its dot" {
   expect tokens("saw Pal 5.", ["Pal. 5"]) == ["Pal 5"]
 }
 
-test "a mistyped prefix can be punctuated too" { expect tokens("saw NCG #224.") == ["NCG #224"] }
+test "a mistyped prefix can be punctuated" { expect tokens("saw NCG #224.") == ["NCG #224"] }
 
 test "a known prefix with one typo is still a prefix" {
   token = each("Mesier 31", "messiar 31", "Messierr 31", "Messeir 31", "Abel 426", "ncg 224")
@@ -53,7 +53,7 @@ test "a prefix is recognized without its accents, or with a slip in an accented 
   expect tokens("saw {token}.", ["Pişmiş 24", "Lyngå 7", "Boötes 1"]) == [token]
 }
 
-test "a word that's further from a prefix isn't one" {
+test "a word that's more than a typo away from a prefix isn't one" {
   expect tokens(each("Mesiar 31", "saw 3", "are 3", "his 8", "stack 30")) == []
 }
 
