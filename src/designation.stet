@@ -14,13 +14,13 @@ pub fn Span.covers(self, other: Span) -> Bool { @start <= other.start and other.
 pub fn characters(text: Str) -> List<Char> { unicode.nfc(text).char_list() }
 
 // A digit of any script, or a subscript as in "2004 MN₄". A superscript may mark a footnote, so it
-// isn't one.
-pub fn is_digit(c: Char) -> Bool { unicode.is_digit(c) or c is '₀'..='₉' }
+// isn't one. `c.is_digit()` accepts only 0 to 9, which are the digits of dates, lists and padding.
+pub fn is_any_digit(c: Char) -> Bool { unicode.is_digit(c) or c is '₀'..='₉' }
 
 pub fn is_alphanumeric(c: Char) -> Bool {
   claim if Int(c) < 128 { result == (c is 'a'..='z' | 'A'..='Z' | '0'..='9') }
 
-  unicode.is_letter(c) or is_digit(c)
+  unicode.is_letter(c) or is_any_digit(c)
 }
 
 // An accent or a vowel sign belongs to the letter before it, even where the two can't be composed.
@@ -42,8 +42,11 @@ pub fn is_gap(c: Char) -> Bool {
   (is_blank(c) and c is not '\u{85}' | '\u{2028}' | '\u{2029}') or is_hyphen(c)
 }
 
-// Any gap but a hyphen, so it can be invisible.
-pub fn is_space(c: Char) -> Bool { is_gap(c) and not is_hyphen(c) }
+// Any gap but a hyphen. Unlike `c.is_space()`, it refuses a tab and a line break.
+pub fn is_space_or_invisible(c: Char) -> Bool { is_gap(c) and not is_hyphen(c) }
+
+// Any gap that leaves no white space, so that what's on its two sides looks like one word.
+pub fn is_hyphen_or_invisible(c: Char) -> Bool { is_gap(c) and not c.is_space() }
 
 // White space, or something invisible such as a byte-order mark.
 pub fn is_blank(c: Char) -> Bool { c.is_space() or unicode.is_default_ignorable(c) }

@@ -1,7 +1,7 @@
 // Links the text of one entry to the objects that it mentions.
 import ./catalog { Catalog, ObjectId }
 import ./designation {
-  Key, Span, can_end_at, can_start_at, is_digit, is_trimmed, plain_key, stands_alone,
+  Key, Span, can_end_at, can_start_at, is_any_digit, is_trimmed, plain_key, stands_alone,
 }
 import ./search { KeyedText, PaddedSearch }
 import ./tokens { TokenFinder, id_after, is_odd_word }
@@ -130,7 +130,7 @@ pub fn Linker.link(self, text: [Char]) -> Links {
   claim if @tokens.prefix_search.misses_nothing_in(KeyedText(text)) {
     every number, c in text {
       every prefix: Span {
-        if is_digit(c)
+        if is_any_digit(c)
             and (@tokens.is_known_prefix(text, prefix, number)
               or is_odd_word(text, prefix, number)) {
           (any span in result.unknown { span.start < number < span.end })
@@ -309,7 +309,7 @@ fn doubts_about(
 fn doubt_from(found: Mention, mentions: [Mention], catalog: Catalog, text: [Char]) -> Doubt? {
   mention = try mentions.get(mentions.partition_point(each => each.span.start < found.span.start))
   is_rival = mention.span.start == found.span.start and mention.object != found.object
-  if not is_rival or not is_digit(text[found.span.end - 1]) { return none }
+  if not is_rival or not is_any_digit(text[found.span.end - 1]) { return none }
 
   // "BD+16 1592" starts with a reading of BD+01 6, but not one that anybody would have meant.
   if joins_digits(found, catalog, text) { return none }

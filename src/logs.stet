@@ -1,7 +1,7 @@
 // An observing log: an entry on each line. A date at the start of a line holds until the next one.
 import time
 import unicode
-import ./designation { is_alphanumeric, is_blank, is_digit, is_hyphen, is_in_word, text_of }
+import ./designation { is_alphanumeric, is_blank, is_any_digit, is_hyphen, is_in_word, text_of }
 
 // The text leaves out the date, whose digits could be taken for part of a designation, unless the
 // date runs into a word or has its year last.
@@ -90,7 +90,7 @@ spec fn has_date(line: [Char], start: Size, first: Size, second: Size, end: Size
       or (line[first] is '/' | '.' and line[second] == line[first]))
     and second - first - 1 is 1 | 2
     and (first - start, end - second - 1) is (4, 1 | 2) | (1 | 2, 4)
-    and (end == line.size or not is_digit(line[end]))
+    and (end == line.size or not is_any_digit(line[end]))
 }
 
 // Returns the line's date and its text.
@@ -147,7 +147,7 @@ fn date_at_start(text: [Char]) -> (LineDate, Size)? {
   second = digits_end(text, first + 1)
   if joiner_at(text, second) != joiner { return none }
   end = digits_end(text, second + 1)
-  if text.get(end) is some(next) and is_digit(next) { return none }
+  if text.get(end) is some(next) and is_any_digit(next) { return none }
   numbers = [text[..first], text[first + 1..second], text[second + 1..end]]
   match (numbers[0].size, numbers[1].size, numbers[2].size) {
     (4, 1 | 2, 1 | 2) =>

@@ -1,6 +1,8 @@
 // Reads the lists that go on from an entry's links, as in "M81/82", "M95, 96 and 105" and "M36-38".
 import ./catalog { Catalog, ObjectId }
-import ./designation { Span, can_end_at, is_hyphen, is_in_word, is_space, key_of, text_of }
+import ./designation {
+  Span, can_end_at, is_hyphen, is_in_word, is_space_or_invisible, key_of, text_of,
+}
 import ./links { Links, has_no_repeats }
 import ./tokens { id_after }
 
@@ -333,7 +335,9 @@ fn is_quantity(text: [Char], item: Item, previous: [Char]) -> Bool {
   units.any(unit => unit.bytes == word)
 }
 
-fn after_spaces(text: [Char], start: Size) -> Size { run_end(text, start, c => is_space(c)) }
+fn after_spaces(text: [Char], start: Size) -> Size {
+  run_end(text, start, c => is_space_or_invisible(c))
+}
 
 fn after_digits(text: [Char], start: Size) -> Size { run_end(text, start, c => c.is_digit()) }
 

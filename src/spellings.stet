@@ -2,7 +2,7 @@
 // a usual spelling from text that may spell a designation by chance, as "I'm 3 hours in" does.
 import unicode
 import ./catalog { ObjectId }
-import ./designation { Key, add_to_key, is_digit, is_gap, is_space, key_of }
+import ./designation { Key, add_to_key, is_any_digit, is_gap, is_space_or_invisible, key_of }
 import ./padding { add_unpadded, unpadded }
 
 // An object's spellings are of one designation if their keys differ only in padding.
@@ -85,12 +85,14 @@ fn splits_in(spelling: [Char]) -> List<Split> {
   var digits = List<(Size, Bool)>(), key = List<u8>(), follows_digit = false
   for at, c in spelling {
     if is_gap(c) { continue }
-    if c.is_digit() { add_unpadded(edit key, u8(Int(c))) } else { add_to_key(edit key, c) }
-    if is_digit(c) {
+
+    // A split can be between the digits of any script, but only 0 to 9 can be padded.
+    if c is '0'..='9' { add_unpadded(edit key, u8(Int(c))) } else { add_to_key(edit key, c) }
+    if is_any_digit(c) {
       digits.push((key.size, follows_digit and is_gap(spelling[at - 1])))
     }
 
-    follows_digit = is_digit(c)
+    follows_digit = is_any_digit(c)
   }
 
   var splits = List<Split>()
@@ -108,8 +110,8 @@ fn splits_in(spelling: [Char]) -> List<Split> {
 // A quick test, which spares most spellings the work of making a key.
 fn has_split(spelling: [Char]) -> Bool {
   for at in 1..spelling.size {
-    if not is_digit(spelling[at - 1]) or not is_gap(spelling[at]) { continue }
-    if spelling[at..].first_where(c => not is_gap(c)) is some(next) and is_digit(next) {
+    if not is_any_digit(spelling[at - 1]) or not is_gap(spelling[at]) { continue }
+    if spelling[at..].first_where(c => not is_gap(c)) is some(next) and is_any_digit(next) {
       return true
     }
   }
@@ -120,7 +122,7 @@ fn has_split(spelling: [Char]) -> Bool {
 // One small letter, then spaces, and then a digit.
 fn starts_with_lone_letter(link: [Char]) -> Bool {
   link is ['a'..='z', second, ..]
-    and is_space(second)
-    and link[1..].first_where(c => not is_space(c)) is some(next)
-    and is_digit(next)
+    and is_space_or_invisible(second)
+    and link[1..].first_where(c => not is_space_or_invisible(c)) is some(next)
+    and is_any_digit(next)
 }

@@ -1,8 +1,8 @@
 // Finds the tokens that look like designations: a prefix and then a number, as in "NGC 9999".
 import unicode
 import ./designation {
-  Key, Span, can_end_at, can_start_at, is_accent, is_digit, is_gap, is_in_word, is_space,
-  is_trimmed, key_of, plain_key, stands_alone,
+  Key, Span, can_end_at, can_start_at, is_accent, is_any_digit, is_gap, is_hyphen_or_invisible,
+  is_in_word, is_space_or_invisible, is_trimmed, key_of, plain_key, stands_alone,
 }
 import ./search { KeySearch, KeyedText }
 import ./typos { TypoFinder }
@@ -66,7 +66,7 @@ fn is_mark(c: Char) -> Bool { c is '.' | ':' | '#' | '_' | '+' }
 fn prefix_of(key: Key) -> Key? {
   var has_letter = false, end: Size = 0
   for (at, c) in unicode.char_indices(text_in(key)) {
-    if has_letter and is_digit(c) { return copy key[..end] }
+    if has_letter and is_any_digit(c) { return copy key[..end] }
     if unicode.is_letter(c) { has_letter = true }
     if not is_mark(c) { end = at + c.utf8_size() }
   }
@@ -108,7 +108,7 @@ pub fn TokenFinder.find_all(self, text: [Char], keyed: KeyedText) -> List<Span> 
   claim if @prefix_search.misses_nothing_in(keyed) {
     every number, c in text {
       every prefix: Span {
-        if is_digit(c)
+        if is_any_digit(c)
             and (@is_known_prefix(text, prefix, number) or is_odd_word(text, prefix, number)) {
           any token in result { token.start < number < token.end }
         }
@@ -121,12 +121,12 @@ pub fn TokenFinder.find_all(self, text: [Char], keyed: KeyedText) -> List<Span> 
   for at, c in text {
     invariant every token in tokens { stands_alone(text, token) and token.start < at }
     invariant every number in 0..at {
-      if is_digit(text[number]) and @prefix_start(text, known_starts, number) is not none {
+      if is_any_digit(text[number]) and @prefix_start(text, known_starts, number) is not none {
         any token in tokens { token.start < number < token.end }
       }
     }
 
-    if not is_digit(c) { continue }
+    if not is_any_digit(c) { continue }
     if tokens.last() is some(previous) and at < previous.end { continue }
     start = @prefix_start(text, known_starts, at) else continue
     tokens.push(Span { start, end: number_end(text, at) })
@@ -233,9 +233,9 @@ const fewest_id_digits = 5
 pub fn id_after(text: [Char], token: Span) -> Span? {
   claim if result is some(id) { token.end <= id.start < id.end <= text.size }
 
-  start = token.end + try text[token.end..].find_where(c => not is_space(c))
+  start = token.end + try text[token.end..].find_where(c => not is_space_or_invisible(c))
   digits = try text.slice(start, start + fewest_id_digits)
-  if not digits.all(c => is_digit(c)) { return none }
+  if not digits.all(c => is_any_digit(c)) { return none }
   Span { start, end: number_end(text, start) }
 }
 
@@ -243,7 +243,7 @@ pub fn id_after(text: [Char], token: Span) -> Span? {
 fn number_end(text: [Char], start: Size) -> Size {
   require start <= text.size
   claim start <= result <= text.size and can_end_at(text, result)
-  claim if start < text.size and is_digit(text[start]) { start < result }
+  claim if start < text.size and is_any_digit(text[start]) { start < result }
 
   var end = start
   while end < text.size and (is_in_word(text[end]) or joins_parts(text, end)) { end += 1 }
@@ -252,6 +252,6 @@ fn number_end(text: [Char], start: Size) -> Size {
 
 fn joins_parts(text: [Char], at: Size) -> Bool {
   c = text[at]
-  is_joiner = c is '+' | '.' or (is_gap(c) and not c.is_space())
-  is_joiner and text.get(at + 1) is some(next) and is_digit(next)
+  is_joiner = c is '+' | '.' or is_hyphen_or_invisible(c)
+  is_joiner and text.get(at + 1) is some(next) and is_any_digit(next)
 }
