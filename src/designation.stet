@@ -1,14 +1,10 @@
 // What makes two spellings the same designation, and where in a text one may begin and end.
 import unicode
+import ./spans { Span }
 
 // A designation without its spaces, hyphens and letter case, in UTF-8. Spellings with the same key
 // name the same object.
 pub type Key = List<u8>
-
-// The characters from `start` up to, but not including, `end`.
-pub data Span { start: Size, end: Size } where start <= end
-
-pub fn Span.covers(self, other: Span) -> Bool { @start <= other.start and other.end <= @end }
 
 // Composes accents, so that "ö" is one letter however it was typed.
 pub fn characters(text: Str) -> List<Char> { unicode.nfc(text).char_list() }
@@ -116,12 +112,4 @@ pub spec fn stands_alone(text: [Char], span: Span) -> Bool {
   span.end <= text.size
     and (span.start == 0 or not is_in_word(text[span.start - 1]))
     and (span.end == text.size or not is_in_word(text[span.end]))
-}
-
-pub fn text_of(chars: [Char]) -> Text {
-  claim result.chars.remaining() == chars
-
-  var text = ""
-  for c in chars { text.push_char(c) }
-  text
 }

@@ -1,8 +1,9 @@
 // What the tests of links, padded links, other scripts and links to check share.
 import ./catalog { parse }
-import ./designation { characters, text_of }
+import ./designation { characters }
 import ./links { Linker }
 import ./plain
+import ./spans { text_of }
 
 pub const sky = """
   M3

@@ -1,9 +1,8 @@
 // Links the text of one entry to the objects that it mentions.
 import ./catalog { Catalog, ObjectId }
-import ./designation {
-  Key, Span, can_end_at, can_start_at, is_any_digit, is_trimmed, plain_key, stands_alone,
-}
+import ./designation { Key, can_end_at, can_start_at, is_any_digit, is_trimmed, stands_alone }
 import ./search { KeyedText, PaddedSearch }
+import ./spans { Span }
 import ./tokens { TokenFinder, id_after, is_odd_word }
 
 pub type Linker { pub readonly catalog: Catalog, designations: PaddedSearch, tokens: TokenFinder }

@@ -1,9 +1,7 @@
 import unicode
 import ./catalog { InvalidCatalog, parse }
-import ./designation { characters, text_of }
-import ./link_helpers {
-  Gap, Piece, crowded, crowded_catalog, expect_plain_links, linked, sky, unknown,
-}
+import ./designation { characters }
+import ./link_helpers { Gap, Piece, crowded, crowded_catalog, expect_plain_links, linked, unknown }
 import ./plain
 import ./short_texts { all_texts }
 

@@ -1,7 +1,8 @@
 // An observing log: an entry on each line. A date at the start of a line holds until the next one.
 import time
 import unicode
-import ./designation { is_alphanumeric, is_blank, is_any_digit, is_hyphen, is_in_word, text_of }
+import ./designation { is_alphanumeric, is_any_digit, is_blank, is_hyphen, is_in_word }
+import ./spans { digits_end, run_end, text_of }
 
 // The text leaves out the date, whose digits could be taken for part of a designation, unless the
 // date runs into a word or has its year last.
@@ -96,8 +97,9 @@ spec fn has_date(line: [Char], start: Size, first: Size, second: Size, end: Size
 // Returns the line's date and its text.
 fn split_line(line: Str) -> (LineDate?, Text) {
   // Only blanks, a date that has its year first, and the marks around it are cut off.
-  spec whole = skip_while(unicode.trim(line).char_list(), c => is_blank(c))
-  spec opening = whole.size - skip_while(whole, c => can_open_date(c)).size
+  spec trimmed = unicode.trim(line).char_list()
+  spec whole = trimmed[run_end(trimmed, 0, c => is_blank(c))..]
+  spec opening = run_end(whole, 0, c => can_open_date(c))
   spec date_end = opening + (date_at_start(whole[opening..]).map(found => found.1) else 0)
   spec cut = whole.size - result.1.char_list().size
   claim cut >= 0 and result.1.char_list() == whole[cut..]
@@ -120,8 +122,8 @@ fn split_line(line: Str) -> (LineDate?, Text) {
   }
 
   chars = unicode.trim(line).char_list()
-  shown = skip_while(chars, c => is_blank(c))
-  dated = skip_while(shown, c => can_open_date(c))
+  shown = chars[run_end(chars, 0, c => is_blank(c))..]
+  dated = shown[run_end(shown, 0, c => can_open_date(c))..]
   prove every start: Size, first: Size, second: Size, end: Size {
     if has_date(shown, start, first, second, end) { start == shown.size - dated.size }
   }
@@ -157,10 +159,6 @@ fn date_at_start(text: [Char]) -> (LineDate, Size)? {
   }
 }
 
-fn digits_end(text: [Char], start: Size) -> Size {
-  text.size - skip_while(text[start..], c => c.is_digit()).size
-}
-
 // All hyphens count as the same one.
 fn joiner_at(text: [Char], at: Size) -> Char? {
   c = try text.get(at)
@@ -174,15 +172,6 @@ fn text_after_date(rest: [Char]) -> [Char]? {
 
   // Cutting between two letters or digits would make a boundary that the line doesn't have.
   if rest.first() is some(next) and is_in_word(next) { return none }
-  closed = skip_while(rest, c => c is ']' | ')' | '*' | '"' | '\'' | '”' | '’')
-  skip_while(closed, c => is_blank(c) or c is ',' | ';' | ':')
-}
-
-fn skip_while(chars: [Char], is_skipped: fn(Char) -> Bool) -> [Char] {
-  claim result.size <= chars.size and result == chars[chars.size - result.size..]
-  claim every at in 0..chars.size - result.size { is_skipped(chars[at]) }
-  claim result.is_empty() or not is_skipped(chars[chars.size - result.size])
-
-  start = chars.find_where(c => not is_skipped(c)) else chars.size
-  chars[start..]
+  closed = run_end(rest, 0, c => c is ']' | ')' | '*' | '"' | '\'' | '”' | '’')
+  rest[run_end(rest, closed, c => is_blank(c) or c is ',' | ';' | ':')..]
 }

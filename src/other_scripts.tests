@@ -1,8 +1,9 @@
 // Links where the log or the catalog has the letters, digits or hyphens of another script.
 import ./catalog { parse }
-import ./designation { characters, text_of }
+import ./designation { characters }
 import ./link_helpers { Piece, crowded_catalog, linked, sky, unknown }
 import ./links { Linker }
+import ./spans { text_of }
 
 test "a designation isn't found inside a word that goes on with an accent or a vowel sign" {
   expect linked(each("Orion\u{308}", "x\u{301}M3", "रामायण"), sky + "\nराम") == ""

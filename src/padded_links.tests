@@ -1,11 +1,12 @@
 // Links where the log or the catalog pads its numbers with zeros.
 import random
 import ./catalog { parse }
-import ./designation { Span, characters }
+import ./designation { characters }
 import ./link_helpers { expect_plain_links, linked, stars, unknown }
 import ./links { Linker }
 import ./plain
 import ./short_texts { all_texts }
+import ./spans { Span }
 
 test "spaces and hyphens never change whether a zero is padding" {
   expect linked(each("M0 31", "M 0-0-31", "NGC 02 24")) == "M31"

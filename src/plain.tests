@@ -1,6 +1,6 @@
 // A slow, plain version of the rules in README.md and NOTES.md, for tests to compare with. It calls
 // none of the program's functions, and only knows the characters that those tests use.
-import ./designation { Span }
+import ./spans { Span }
 
 // Each object's designations.
 pub type Names = [[Str]]

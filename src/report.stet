@@ -2,10 +2,10 @@
 import io
 import printf
 import ./catalog { Catalog, ObjectId }
-import ./designation { text_of }
 import ./logs { Entry }
 import ./season { DoubtfulLink, LinkedEntry, Season, ShorthandList, UnknownToken }
 import ./shorthand { Member }
+import ./spans { text_of }
 
 pub fn write(catalog: Catalog, season: Season) fails io.Error {
   // Each entry, history, unknown token, doubtful link and list is printed once, in order, below

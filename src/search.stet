@@ -1,11 +1,12 @@
 // Finds keys in a text, however they're spaced, hyphenated or capitalized there, and with any
 // padding.
 import extra/multi_search
-import ./designation { Key, Span, add_to_key, is_trimmed, key_part, plain_key }
+import ./designation { Key, add_to_key, is_trimmed, plain_key }
 import ./padding {
   Skeleton, has_opening_zero, leading_zeros, only_padding_is_ignored, plain_unpadded, skeleton_of,
   skeleton_skips_zeros,
 }
+import ./spans { Span }
 
 // The key of a whole text. For each byte of it, `origins` has the character that it came from.
 pub type KeyedText { key: Key, origins: List<Size>, pub readonly chars: ProofOnly<List<Char>> }

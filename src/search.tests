@@ -1,7 +1,8 @@
 import random
-import ./designation { characters, is_gap, key_of, text_of }
+import ./designation { characters, is_gap, key_of }
 import ./plain
 import ./short_texts { all_texts }
+import ./spans { text_of }
 
 // This is the condition `misses_nothing_in`, and also that nothing else is found.
 fn expect_every_occurrence(keys: [Key], bytes: [u8]) {

@@ -1,10 +1,11 @@
 // A season's entries, with what each was linked to.
 import ./catalog { ObjectId }
-import ./designation { Key, characters, key_of, text_of }
+import ./designation { Key, characters, key_of }
 import ./links { Linker, has_no_repeats }
 import ./logs { Entry }
 import ./padding { unpadded }
 import ./shorthand { Member, all_objects, all_unknown, is_looked_up, lies_within, lists_in }
+import ./spans { text_of }
 
 pub data DoubtfulLink { spelling: Text, object: ObjectId, passed_over: ObjectId? }
 

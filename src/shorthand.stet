@@ -1,9 +1,8 @@
 // Reads the lists that go on from an entry's links, as in "M81/82", "M95, 96 and 105" and "M36-38".
 import ./catalog { Catalog, ObjectId }
-import ./designation {
-  Span, can_end_at, is_hyphen, is_in_word, is_space_or_invisible, key_of, text_of,
-}
+import ./designation { can_end_at, is_hyphen, is_in_word, is_space_or_invisible, key_of }
 import ./links { Links, has_no_repeats }
+import ./spans { Span, digits_end, run_end, run_start, text_of }
 import ./tokens { id_after }
 
 // A number stays as digits, since it can have leading zeros, or be too long for an Int.
@@ -198,8 +197,7 @@ fn list_from(link: Span, text: [Char], holders: [Holder], catalog: Catalog) -> S
     }
   }
 
-  var start = link.end
-  while start > link.start and text[start - 1].is_digit() { start -= 1 }
+  var start = max(run_start(text, link.end, c => c.is_digit()), link.start)
   if start == link.end { return none }
   stem = text[link.start..start]
   var members = List<Member>(), previous: Digits = [], joiner = Joiner.nothing, end = link.end
@@ -311,10 +309,10 @@ data Item { first: Digits, last: Digits?, end: Size }
 fn item_at(text: [Char], start: Size) -> Item? {
   claim if result is some(item) { start < item.end <= text.size and can_end_at(text, item.end) }
 
-  middle = after_digits(text, start)
+  middle = digits_end(text, start)
   if middle == start { return none }
   has_last = text[middle..] is [between, '0'..='9', ..] and is_hyphen(between)
-  end = if has_last { after_digits(text, middle + 1) } else { middle }
+  end = if has_last { digits_end(text, middle + 1) } else { middle }
   if not can_end_at(text, end) or text[end..] is ['.' | ':', '0'..='9', ..] { return none }
   if text[run_end(text, end, c => is_hyphen(c))..] is ['0'..='9', ..] { return none }
   last: Digits? = if has_last { copy text[middle + 1..end] } else { none }
@@ -337,16 +335,4 @@ fn is_quantity(text: [Char], item: Item, previous: [Char]) -> Bool {
 
 fn after_spaces(text: [Char], start: Size) -> Size {
   run_end(text, start, c => is_space_or_invisible(c))
-}
-
-fn after_digits(text: [Char], start: Size) -> Size { run_end(text, start, c => c.is_digit()) }
-
-// Returns the end of the run of characters that starts at `start` and passes the test.
-fn run_end(text: [Char], start: Size, belongs: fn(Char) -> Bool) -> Size {
-  require start <= text.size
-  claim start <= result <= text.size
-
-  var end = start
-  while end < text.size and belongs(text[end]) { end += 1 }
-  end
 }

@@ -1,8 +1,9 @@
 import random
 import ./catalog { parse }
-import ./designation { characters, text_of }
+import ./designation { characters }
 import ./links { Linker }
 import ./plain
+import ./spans { text_of }
 
 const sky = "M6\nM13\nM20\nM31\nM81\nM95\nM108\nNGC 7331\nSh2-155\n47 Tuc\nOrion"
 

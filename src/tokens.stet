@@ -1,10 +1,11 @@
 // Finds the tokens that look like designations: a prefix and then a number, as in "NGC 9999".
 import unicode
 import ./designation {
-  Key, Span, can_end_at, can_start_at, is_accent, is_any_digit, is_gap, is_hyphen_or_invisible,
+  Key, can_end_at, can_start_at, is_accent, is_any_digit, is_gap, is_hyphen_or_invisible,
   is_in_word, is_space_or_invisible, is_trimmed, key_of, plain_key, stands_alone,
 }
 import ./search { KeySearch, KeyedText }
+import ./spans { Span, run_start }
 import ./typos { TypoFinder }
 
 // These are recognized even if the keeper's catalog has nothing from them.
@@ -212,17 +213,6 @@ fn TokenFinder.unknown_prefix_start(self, text: [Char], end: Size, number_start:
   is_spaced = text[end..number_start].all(c => is_gap(c))
   if is_joined or (is_acronym and is_spaced) { return start }
   if @typos.is_typo(text_in(key)) { start } else { none }
-}
-
-// Returns the start of the run of characters that ends at `end` and passes the test.
-fn run_start(text: [Char], end: Size, belongs: fn(Char) -> Bool) -> Size {
-  require end <= text.size
-  claim result <= end and every i in result..end { belongs(text[i]) }
-  claim result == 0 or not belongs(text[result - 1])
-
-  var start = end
-  while start > 0 and belongs(text[start - 1]) { start -= 1 }
-  start
 }
 
 // A shorter number after a token is likelier to be a time or a count, as in "M32 2130 UT".

@@ -1,5 +1,6 @@
-import ./designation { characters, text_of }
+import ./designation { characters }
 import ./plain
+import ./spans { text_of }
 
 fn tokens(line: Str, designations: [Str] = []) -> List<Text> {
   finder = TokenFinder(designations.map(spelling => key_of(characters(spelling))))
