@@ -3,7 +3,6 @@ import ./catalog { parse }
 import ./designation { characters }
 import ./links { Linker }
 import ./plain
-import ./spans { text_of }
 
 pub const sky = """
   M3
@@ -24,14 +23,12 @@ pub fn linked(text: Str, catalog_text: Str = sky) -> Text {
 
 pub fn unknown(line: Str, catalog_text: Str = sky) -> List<Text> {
   text = characters(line)
-  Linker(parse(catalog_text)).link(text).unknown.map(span => text_of(text[span.start..span.end]))
+  Linker(parse(catalog_text)).link(text).unknown.map(span => span.text_in(text))
 }
 
 pub fn doubted(line: Str, catalog_text: Str) -> List<Text> {
   text = characters(line)
-  Linker(parse(catalog_text)).link(text).doubts.map(doubt => {
-    text_of(text[doubt.mention.span.start..doubt.mention.span.end])
-  })
+  Linker(parse(catalog_text)).link(text).doubts.map(doubt => { doubt.mention.span.text_in(text) })
 }
 
 pub fn expect_plain_links(linker: Linker, rules: plain.Rules, line: Str) {

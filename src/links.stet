@@ -35,7 +35,7 @@ pub data Links {
 
 spec fn is_genuine(mention: Mention, catalog: Catalog, text: [Char]) -> Bool {
   stands_alone(text, mention.span)
-    and catalog.object_named(text[mention.span.start..mention.span.end]) == mention.object
+    and catalog.object_named(mention.span.slice_of(text)) == mention.object
 }
 
 pub spec fn has_no_repeats(objects: [ObjectId]) -> Bool {
@@ -65,7 +65,7 @@ spec fn is_token_or_with_id(span: Span, token: Span, text: [Char]) -> Bool {
 }
 
 fn joins_digits(mention: Mention, catalog: Catalog, text: [Char]) -> Bool {
-  catalog.spellings.lacks_split(text[mention.span.start..mention.span.end], mention.object)
+  catalog.spellings.lacks_split(mention.span.slice_of(text), mention.object)
 }
 
 spec fn is_doubted(mention: Mention, doubts: [Doubt]) -> Bool {
@@ -81,7 +81,7 @@ pub fn Linker.link(self, text: [Char]) -> Links {
     every span: Span {
       if is_trimmed(text, span)
           and stands_alone(text, span)
-          and @catalog.object_named(text[span.start..span.end]) is not none {
+          and @catalog.object_named(span.slice_of(text)) is not none {
         any mention in result.mentions { beats(mention.span, span) }
       }
     }
@@ -92,7 +92,7 @@ pub fn Linker.link(self, text: [Char]) -> Links {
     every span: Span {
       if is_trimmed(text, span)
           and stands_alone(text, span)
-          and @catalog.object_named(text[span.start..span.end]) is not none {
+          and @catalog.object_named(span.slice_of(text)) is not none {
         every mention in result.mentions {
           if mention.span.start == span.start { span.end <= mention.span.end }
         }
@@ -140,7 +140,7 @@ pub fn Linker.link(self, text: [Char]) -> Links {
   }
 
   // Nothing in the catalog is called unknown.
-  claim every span in result.unknown { @catalog.object_named(text[span.start..span.end]) is none }
+  claim every span in result.unknown { @catalog.object_named(span.slice_of(text)) is none }
 
   // A link that joins digits which the catalog always keeps apart is doubted.
   claim every mention in result.mentions {
@@ -174,7 +174,7 @@ fn Linker.matches_in(self, text: [Char], keyed: KeyedText) -> List<Mention> {
     every span: Span {
       if is_trimmed(text, span)
           and stands_alone(text, span)
-          and @catalog.object_named(text[span.start..span.end]) is not none {
+          and @catalog.object_named(span.slice_of(text)) is not none {
         any mention in result { mention.span == span }
       }
     }
@@ -208,7 +208,7 @@ fn link_tokens(
   }
 
   claim every span in result {
-    tokens.has(span) and catalog.object_named(text[span.start..span.end]) is none
+    tokens.has(span) and catalog.object_named(span.slice_of(text)) is none
   }
 
   longest = longest_by_start(matches)
@@ -279,6 +279,7 @@ fn doubts_about(
   catalog: Catalog,
   text: [Char],
 ) -> List<Doubt> {
+  proved require every mention in mentions { mention.span.end <= text.size }
   claim every mention in mentions {
     if joins_digits(mention, catalog, text) { is_doubted(mention, result) }
   }
@@ -295,7 +296,7 @@ fn doubts_about(
     }
 
     if doubted.has(mention.span.start) { continue }
-    if catalog.spellings.is_unusual(text[mention.span.start..mention.span.end], mention.object) {
+    if catalog.spellings.is_unusual(mention.span.slice_of(text), mention.object) {
       doubts.push(Doubt { mention, passed_over: none })
     }
   }
@@ -318,13 +319,12 @@ fn doubt_from(found: Mention, mentions: [Mention], catalog: Catalog, text: [Char
 // The search only proposes spans. This decides whether one counts, and which object it names.
 fn mention_at(catalog: Catalog, text: [Char], span: Span) -> Mention? {
   claim if result is some(mention) { mention.span == span and is_genuine(mention, catalog, text) }
-  claim if stands_alone(text, span)
-      and catalog.object_named(text[span.start..span.end]) is not none {
+  claim if stands_alone(text, span) and catalog.object_named(span.slice_of(text)) is not none {
     result is not none
   }
 
   if not can_start_at(text, span.start) or not can_end_at(text, span.end) { return none }
-  Mention { span, object: try catalog.object_named(text[span.start..span.end]) }
+  Mention { span, object: try catalog.object_named(span.slice_of(text)) }
 }
 
 // Boundaries alone would let a space change what's named: "M3 1" would be M3 as well as M31, and

@@ -27,6 +27,9 @@ pub fn KeyedText.new(text: [Char]) -> KeyedText {
   KeyedText { key, origins, chars: proof_only(text) }
 }
 
+// The key of a part of the text.
+pub spec fn KeyedText.key_at(self, span: Span) -> [u8] { plain_key(@chars[span.start..span.end]) }
+
 // One character can add several letters to a key, as ß does, or a letter and an accent.
 fn KeyedText.is_between_characters(self, at: Size) -> Bool {
   at == 0 or at == @origins.size or @origins[at - 1] != @origins[at]
@@ -59,7 +62,7 @@ proof fn KeyedText.locate(self, span: Span) {
 
   spec start = plain_key(@chars[..span.start]).size
   spec end = plain_key(@chars[..span.end]).size
-  claim start < end <= @key.size and @key[start..end] == plain_key(@chars[span.start..span.end])
+  claim start < end <= @key.size and @key[start..end] == @key_at(span)
   claim @origins[start] == span.start and @origins[end - 1] == span.end - 1
   claim start == 0 or @origins[start - 1] < span.start
   claim end == @origins.size or @origins[end] >= span.end
@@ -109,18 +112,14 @@ pub fn KeySearch.find_all(self, text: KeyedText) -> List<Span> {
   claim every span in result { span.start < span.end <= text.chars.size }
   claim if @misses_nothing_in(text) {
     every span: Span {
-      if is_trimmed(text.chars, span) and @keys.has(plain_key(text.chars[span.start..span.end])) {
-        result.has(span)
-      }
+      if is_trimmed(text.chars, span) and @keys.has(text.key_at(span)) { result.has(span) }
     }
   }
 
   found = @occurrences(text.key)
   spans = text.sources_of(found)
   prove every span: Span {
-    if @misses_nothing_in(text)
-        and is_trimmed(text.chars, span)
-        and @keys.has(plain_key(text.chars[span.start..span.end])) {
+    if @misses_nothing_in(text) and is_trimmed(text.chars, span) and @keys.has(text.key_at(span)) {
       spans.has(span)
     }
   } by {
@@ -263,7 +262,7 @@ fn PaddedSearch.add_around(
   (start, end) = (skeleton.places[found.start], skeleton.places[found.end - 1] + 1)
   @add_range(edit ranges, bytes, Span { start, end })
   zeros_end = skeleton.places.get(found.end) else bytes.size
-  if end == zeros_end or not @before_zero.has(skeleton.bytes[found.start..found.end]) { return }
+  if end == zeros_end or not @before_zero.has(found.slice_of(skeleton.bytes)) { return }
   for at in end..zeros_end {
     invariant every span: Span {
       if end <= span.end <= at and @leads_up_to(span, start, bytes) { ranges.has(span) }
@@ -301,9 +300,7 @@ proof fn PaddedSearch.locate(self, span: Span, skeleton: Skeleton) {
 fn PaddedSearch.candidates(self, bytes: [u8]) -> List<Span> {
   claim if @skeletons.is_complete_in(skeleton_of(bytes)) {
     every span: Span {
-      if span.start < span.end <= bytes.size and @admits(bytes[span.start..span.end]) {
-        result.has(span)
-      }
+      if span.start < span.end <= bytes.size and @admits(span.slice_of(bytes)) { result.has(span) }
     }
   }
 
@@ -325,7 +322,7 @@ fn PaddedSearch.candidates(self, bytes: [u8]) -> List<Span> {
   prove every span: Span {
     if @skeletons.is_complete_in(skeleton.bytes)
         and span.start < span.end <= bytes.size
-        and @admits(bytes[span.start..span.end]) {
+        and @admits(span.slice_of(bytes)) {
       ranges.has(span)
     }
   } by {
@@ -361,8 +358,7 @@ pub fn PaddedSearch.find_all(self, text: KeyedText) -> List<Span> {
   claim every span in result { span.start < span.end <= text.chars.size }
   claim if @misses_nothing_in(text) {
     every span: Span {
-      if is_trimmed(text.chars, span)
-          and @has_with_any_padding(plain_key(text.chars[span.start..span.end])) {
+      if is_trimmed(text.chars, span) and @has_with_any_padding(text.key_at(span)) {
         result.has(span)
       }
     }
@@ -373,12 +369,12 @@ pub fn PaddedSearch.find_all(self, text: KeyedText) -> List<Span> {
   prove every span: Span {
     if @misses_nothing_in(text)
         and is_trimmed(text.chars, span)
-        and @has_with_any_padding(plain_key(text.chars[span.start..span.end])) {
+        and @has_with_any_padding(text.key_at(span)) {
       spans.has(span)
     }
   } by {
     text.locate(span)
-    @admits_any_padding(plain_key(text.chars[span.start..span.end]))
+    @admits_any_padding(text.key_at(span))
     spec range = Span {
       start: plain_key(text.chars[..span.start]).size,
       end: plain_key(text.chars[..span.end]).size,

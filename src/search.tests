@@ -2,7 +2,6 @@ import random
 import ./designation { characters, is_gap, key_of }
 import ./plain
 import ./short_texts { all_texts }
-import ./spans { text_of }
 
 // This is the condition `misses_nothing_in`, and also that nothing else is found.
 fn expect_every_occurrence(keys: [Key], bytes: [u8]) {
@@ -67,7 +66,7 @@ test "the spans are just those that spell a key" (symbols: List<Symbol>) {
 fn padded_finds(spelling: Str, line: Str) -> List<Text> {
   text = characters(line)
   found = PaddedSearch([key_of(characters(spelling))]).find_all(KeyedText(text))
-  found.map(span => text_of(text[span.start..span.end]))
+  found.map(span => span.text_in(text))
 }
 
 test "a key is found with any padding" {

@@ -49,7 +49,7 @@ fn link_entry(linker: Linker, entry: Entry, reads_shorthand: Bool) -> LinkedEntr
     result.objects == found.objects
       and result.unknown.size == found.unknown.size
       and every i, span in found.unknown {
-        span.end <= chars.size and result.unknown[i] == text_of(chars[span.start..span.end])
+        span.end <= chars.size and result.unknown[i] == span.text_in(chars)
       }
   }
 
@@ -57,7 +57,7 @@ fn link_entry(linker: Linker, entry: Entry, reads_shorthand: Bool) -> LinkedEntr
   spec all_lists = lists_in(chars, found, linker.catalog)
   claim if reads_shorthand {
     result.lists.size == all_lists.size and every i, list in all_lists {
-      result.lists[i].spelling == text_of(chars[list.span.start..list.span.end])
+      result.lists[i].spelling == list.span.text_in(chars)
         and result.lists[i].members == list.members
     }
   }
@@ -82,18 +82,17 @@ fn link_entry(linker: Linker, entry: Entry, reads_shorthand: Bool) -> LinkedEntr
 
   // A token stays unknown unless it lies within a list.
   claim every span in found.unknown {
-    result.unknown.has(text_of(chars[span.start..span.end]))
+    result.unknown.has(span.text_in(chars))
       or (reads_shorthand and any list in all_lists { lies_within(span, list.span, chars) })
   }
 
   // Nothing else is unknown. Linker.link claims that none of its tokens is in the catalog.
   claim every spelling in result.unknown {
-    (any span in found.unknown { spelling == text_of(chars[span.start..span.end]) })
-      or any list in result.lists {
-        any member in list.members {
-          member.object is none and spelling == text_of(member.spelling)
-        }
+    (any span in found.unknown { spelling == span.text_in(chars) }) or any list in result.lists {
+      any member in list.members {
+        member.object is none and spelling == text_of(member.spelling)
       }
+    }
   }
 
   // Shorthand adds no link to check, and takes none away.
@@ -104,7 +103,7 @@ fn link_entry(linker: Linker, entry: Entry, reads_shorthand: Bool) -> LinkedEntr
   links = linker.link(text)
   lists = if reads_shorthand { lists_in(text, links, linker.catalog) } else { [] }
   doubts = links.doubts.map(doubt => DoubtfulLink {
-    spelling: text_of(text[doubt.mention.span.start..doubt.mention.span.end]),
+    spelling: doubt.mention.span.text_in(text),
     object: doubt.mention.object,
     passed_over: doubt.passed_over,
   })
@@ -115,7 +114,7 @@ fn link_entry(linker: Linker, entry: Entry, reads_shorthand: Bool) -> LinkedEntr
     unknown: all_unknown(text, links, lists),
     doubts,
     lists: lists.map(list => ShorthandList {
-      spelling: text_of(text[list.span.start..list.span.end]),
+      spelling: list.span.text_in(text),
       members: list.members,
     }),
   }

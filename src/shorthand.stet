@@ -110,8 +110,7 @@ pub fn all_objects(links: Links, lists: [Shorthand]) -> List<ObjectId> {
 pub fn all_unknown(text: [Char], links: Links, lists: [Shorthand]) -> List<Text> {
   proved require every span in links.unknown { span.end <= text.size }
   claim every span in links.unknown {
-    result.has(text_of(text[span.start..span.end]))
-      or any list in lists { lies_within(span, list.span, text) }
+    result.has(span.text_in(text)) or any list in lists { lies_within(span, list.span, text) }
   }
 
   claim every list in lists {
@@ -121,21 +120,18 @@ pub fn all_unknown(text: [Char], links: Links, lists: [Shorthand]) -> List<Text>
   }
 
   claim every spelling in result {
-    (any span in links.unknown { spelling == text_of(text[span.start..span.end]) })
-      or any list in lists {
-        any member in list.members {
-          member.object is none and spelling == text_of(member.spelling)
-        }
+    (any span in links.unknown { spelling == span.text_in(text) }) or any list in lists {
+      any member in list.members {
+        member.object is none and spelling == text_of(member.spelling)
       }
+    }
   }
 
-  if lists.is_empty() {
-    return links.unknown.map(span => text_of(text[span.start..span.end]))
-  }
+  if lists.is_empty() { return links.unknown.map(span => span.text_in(text)) }
 
   var found = links.unknown
     .filter(span => not is_read_by(lists, span, text))
-    .map(span => (span.start, text_of(text[span.start..span.end])))
+    .map(span => (span.start, span.text_in(text)))
   lacking = members_of(lists).filter(member => member.object is none)
   found.append(lacking.map(member => (member.at, text_of(member.spelling))))
   found.sort_by(each => each.0)
@@ -197,9 +193,10 @@ fn list_from(link: Span, text: [Char], holders: [Holder], catalog: Catalog) -> S
     }
   }
 
-  var start = max(run_start(text, link.end, c => c.is_digit()), link.start)
-  if start == link.end { return none }
-  stem = text[link.start..start]
+  written = link.slice_of(text)
+  stem = written[..run_start(written, written.size, c => c.is_digit())]
+  if stem.size == written.size { return none }
+  var start = link.start + stem.size
   var members = List<Member>(), previous: Digits = [], joiner = Joiner.nothing, end = link.end
   while item_at(text, start) is some(item) {
     invariant every member in members {

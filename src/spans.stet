@@ -5,6 +5,21 @@ pub data Span { start: Size, end: Size } where start <= end
 
 pub fn Span.covers(self, other: Span) -> Bool { @start <= other.start and other.end <= @end }
 
+// Without the `require`, a claim that calls this would say nothing of a span that doesn't fit.
+pub fn Span.slice_of<T>(self, items: [T]) -> [T] {
+  require @end <= items.size
+  claim result == items[@start..@end]
+
+  items[@start..@end]
+}
+
+pub fn Span.text_in(self, text: [Char]) -> Text {
+  require @end <= text.size
+  claim result == text_of(text[@start..@end])
+
+  text_of(@slice_of(text))
+}
+
 pub fn text_of(chars: [Char]) -> Text {
   claim result.chars.remaining() == chars
 

@@ -80,7 +80,7 @@ pub spec fn TokenFinder.is_known_prefix(self, text: [Char], prefix: Span, number
   prefix.end <= number < text.size
     and is_trimmed(text, prefix)
     and (prefix.start == 0 or not is_in_word(text[prefix.start - 1]))
-    and @prefix_search.keys.has(plain_key(text[prefix.start..prefix.end]))
+    and @prefix_search.keys.has(plain_key(prefix.slice_of(text)))
     and text[prefix.end - 1] is not '.' | ':' | '#' | '_' | '+'
     and every i in prefix.end..number { is_gap(text[i]) or text[i] is '.' | ':' | '#' | '_' | '+' }
 }
@@ -92,9 +92,7 @@ pub spec fn is_odd_word(text: [Char], word: Span, number: Size) -> Bool {
     and (word.start == 0 or not is_in_word(text[word.start - 1]))
     and (every i in word.start..word.end { unicode.is_letter(text[i]) and not is_gap(text[i]) })
     and (every i in word.end..number { is_gap(text[i]) })
-    and (every ordinary in ordinary_words {
-      ordinary.bytes != plain_key(text[word.start..word.end])
-    })
+    and (every ordinary in ordinary_words { ordinary.bytes != plain_key(word.slice_of(text)) })
     and (word.end == number
       or ((word.end - word.start > 1 or text[word.start] is not 'A' | 'I')
         and every i in word.start..word.end { unicode.is_upper(text[i]) }))
@@ -174,7 +172,7 @@ fn TokenFinder.known_prefix_starts(self, text: [Char], keyed: KeyedText) -> Map<
     every span: Span {
       if is_trimmed(text, span)
           and can_start_at(text, span.start)
-          and @prefix_search.keys.has(plain_key(text[span.start..span.end])) {
+          and @prefix_search.keys.has(plain_key(span.slice_of(text))) {
         result.has(span.end)
       }
     }

@@ -5,7 +5,7 @@ import ./spans { text_of }
 fn tokens(line: Str, designations: [Str] = []) -> List<Text> {
   finder = TokenFinder(designations.map(spelling => key_of(characters(spelling))))
   text = characters(line)
-  finder.find_all(text, KeyedText(text)).map(span => text_of(text[span.start..span.end]))
+  finder.find_all(text, KeyedText(text)).map(span => span.text_in(text))
 }
 
 test "a common prefix is recognized however it's written" {
