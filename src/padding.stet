@@ -82,6 +82,28 @@ pub proof fn padding_never_matters(before: [u8], digit: u8, rest: [u8]) {
   if rest.size > 0 { padding_never_matters(before, digit, rest[..rest.size - 1]) }
 }
 
+// A key's skeleton lacks all the zeros that start its numbers, whether or not they're padding. So
+// that of "koi0701.03" is "koi701.3", that of "0957+0561" is "957+561", and that of "field00" is
+// "field". Keys that differ only in padding have one skeleton, but so do some others.
+pub spec fn skeleton_of(key: [u8]) -> [u8] {
+  claim result.size <= key.size
+  claim ends_in_digit(key) or result.last() == key.last()
+
+  last = key.last() else return []
+  before = skeleton_of(key[..key.size - 1])
+  if last == '0' and not ends_in_digit(before) { before } else { before + [last] }
+}
+
+// How many zeros the key begins with. Those are never padding.
+pub spec fn leading_zeros(key: [u8]) -> Int {
+  claim 0 <= result <= key.size and every at in 0..result { key[at] == '0' }
+  claim result == key.size or key[result] != '0'
+
+  last = key.last() else return 0
+  before = leading_zeros(key[..key.size - 1])
+  if before == key.size - 1 and last == '0' { key.size } else { before }
+}
+
 // Nothing is left out but zeros that start a number, and never those that begin the key.
 pub proof fn only_padding_is_ignored(key: [u8]) {
   claim skeleton_of(plain_unpadded(key)) == skeleton_of(key)
@@ -96,24 +118,6 @@ pub proof fn unpadding_is_final(key: [u8]) {
   if key.size > 0 { unpadding_is_final(key[..key.size - 1]) }
 }
 
-pub spec fn leading_zeros(key: [u8]) -> Int {
-  claim 0 <= result <= key.size and every at in 0..result { key[at] == '0' }
-  claim result == key.size or key[result] != '0'
-
-  last = key.last() else return 0
-  before = leading_zeros(key[..key.size - 1])
-  if before == key.size - 1 and last == '0' { key.size } else { before }
-}
-
-pub spec fn skeleton_of(key: [u8]) -> [u8] {
-  claim result.size <= key.size
-  claim ends_in_digit(key) or result.last() == key.last()
-
-  last = key.last() else return []
-  before = skeleton_of(key[..key.size - 1])
-  if last == '0' and not ends_in_digit(before) { before } else { before + [last] }
-}
-
 // Whether any number starts with a zero. If none does, the key has no padding, and is its own
 // skeleton.
 pub fn has_opening_zero(key: [u8]) -> Bool {
@@ -125,71 +129,4 @@ pub fn has_opening_zero(key: [u8]) -> Bool {
   }
 
   false
-}
-
-// Only zeros at the start of a text depend on what comes before it.
-proof fn skeletons_join(before: [u8], after: [u8]) {
-  require after.size > 0 and after[0] != '0'
-  claim skeleton_of(after).size > 0
-  claim skeleton_of(before + after) == skeleton_of(before) + skeleton_of(after)
-
-  if after.size > 1 { skeletons_join(before, after[..after.size - 1]) }
-}
-
-pub proof fn skeleton_skips_zeros(key: [u8]) {
-  claim skeleton_of(key) == skeleton_of(key[leading_zeros(key)..])
-
-  if key.size > 0 { skeleton_skips_zeros(key[..key.size - 1]) }
-}
-
-// A key without the zeros that start its numbers, whether or not they're padding. Which of them are
-// padding depends on where a designation starts and ends, so this is what a search can look for.
-// For each of its bytes, `places` has the position in the key.
-pub type Skeleton {
-  pub readonly bytes: Key,
-  pub readonly places: List<Size>,
-  pub readonly key: ProofOnly<Key>,
-}
-  claim @bytes == skeleton_of(@key) and @places.size == @bytes.size
-  claim every at in 0..=@key.size {
-    every byte, place in @places { (place < at) == (byte < skeleton_of(@key[..at]).size) }
-  }
-
-pub fn Skeleton.new(key: [u8]) -> Skeleton {
-  claim result.key == key
-
-  var bytes = List<u8>(), places = List<Size>()
-  bytes.reserve(key.size)
-  places.reserve(key.size)
-  for at, byte in key {
-    invariant bytes == skeleton_of(key[..at]) and places.size == bytes.size
-
-    if byte == '0' and bytes is not [.., '0'..='9'] { continue }
-    bytes.push(byte)
-    places.push(at)
-  }
-
-  Skeleton { bytes, places, key: proof_only(key) }
-}
-
-// Where the skeleton of a part of the key is in that of the whole.
-pub proof fn Skeleton.locate(self, from: Size, to: Size) {
-  require from < to <= @key.size and @key[from] != '0'
-
-  spec start = skeleton_of(@key[..from]).size
-  spec end = skeleton_of(@key[..to]).size
-  claim start < end <= @bytes.size and @bytes[start..end] == skeleton_of(@key[from..to])
-  claim @places[start] == from and @places[end - 1] < to
-  claim end == @places.size or @places[end] >= to
-  claim @places[end - 1] == to - 1 or @bytes[end - 1] != @key[to - 1]
-
-  skeletons_join(@key[..from], @key[from..to])
-  skeleton_grows(@key, to)
-}
-
-proof fn skeleton_grows(key: [u8], at: Size) {
-  require at <= key.size
-  claim skeleton_of(key).starts_with(skeleton_of(key[..at]))
-
-  if at < key.size { skeleton_grows(key[..key.size - 1], at) }
 }

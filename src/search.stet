@@ -3,9 +3,9 @@
 import extra/multi_search
 import ./designation { Key, add_to_key, is_trimmed, plain_key }
 import ./padding {
-  Skeleton, has_opening_zero, leading_zeros, only_padding_is_ignored, plain_unpadded, skeleton_of,
-  skeleton_skips_zeros,
+  has_opening_zero, leading_zeros, only_padding_is_ignored, plain_unpadded, skeleton_of,
 }
+import ./skeleton { Skeleton, skeleton_skips_zeros }
 import ./spans { Span }
 
 // The key of a whole text. For each byte of it, `origins` has the character that it came from.
