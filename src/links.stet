@@ -1,7 +1,8 @@
 // Links the text of one entry to the objects that it mentions.
 import ./catalog { Catalog, ObjectId }
 import ./designation { Key, can_end_at, can_start_at, is_any_digit, is_trimmed, stands_alone }
-import ./search { KeyedText, PaddedSearch }
+import ./keyed_text { KeyedText }
+import ./padded_search { PaddedSearch }
 import ./spans { Span }
 import ./tokens { TokenFinder, id_after, is_odd_word }
 

@@ -5,10 +5,10 @@ import cli
 import io
 import system
 import ./catalog
+import ./key_search
 import ./links { Linker }
 import ./logs
 import ./report
-import ./search
 import ./season
 
 // Links observing log entries to the objects of a catalog.
@@ -51,7 +51,7 @@ fn read_catalog(file: cli.File) -> Linker {
     fail Failure.bad_input(match e {
       catalog.InvalidCatalog(invalid) =>
         invalid.problems.map(problem => "{name}:{problem.line_number}: {problem.message()}")
-      search.TooManyKeys(_) => ["{name}: searching for these designations would take over 4 GB"]
+      key_search.TooManyKeys(_) => ["{name}: searching for these designations would take over 4 GB"]
     })
   }
 }

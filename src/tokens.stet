@@ -4,7 +4,8 @@ import ./designation {
   Key, can_end_at, can_start_at, is_accent, is_any_digit, is_gap, is_hyphen_or_invisible,
   is_in_word, is_space_or_invisible, is_trimmed, key_of, plain_key, stands_alone,
 }
-import ./search { KeySearch, KeyedText }
+import ./key_search { KeySearch }
+import ./keyed_text { KeyedText }
 import ./spans { Span, run_start }
 import ./typos { TypoFinder }
 

@@ -1,140 +1,13 @@
 // Finds keys in a text, however they're spaced, hyphenated or capitalized there, and with any
 // padding.
-import extra/multi_search
-import ./designation { Key, add_to_key, is_trimmed, plain_key }
+import ./designation { Key, is_trimmed, plain_key }
+import ./key_search { KeySearch }
+import ./keyed_text { KeyedText }
 import ./padding {
   has_opening_zero, leading_zeros, only_padding_is_ignored, plain_unpadded, skeleton_of,
 }
 import ./skeleton { Skeleton, skeleton_skips_zeros }
 import ./spans { Span }
-
-// The key of a whole text. For each byte of it, `origins` has the character that it came from.
-pub type KeyedText { key: Key, origins: List<Size>, pub readonly chars: ProofOnly<List<Char>> }
-  claim @key == plain_key(@chars) and @origins.size == @key.size
-  claim every at in 0..=@chars.size {
-    every byte, origin in @origins { (origin < at) == (byte < plain_key(@chars[..at]).size) }
-  }
-
-pub fn KeyedText.new(text: [Char]) -> KeyedText {
-  claim result.chars == text
-
-  var key = List<u8>(), origins = List<Size>()
-  for at, c in text {
-    add_to_key(edit key, c)
-    origins.grow_to(key.size, at)
-  }
-
-  KeyedText { key, origins, chars: proof_only(text) }
-}
-
-// The key of a part of the text.
-pub spec fn KeyedText.key_at(self, span: Span) -> [u8] { plain_key(@chars[span.start..span.end]) }
-
-// One character can add several letters to a key, as ß does, or a letter and an accent.
-fn KeyedText.is_between_characters(self, at: Size) -> Bool {
-  at == 0 or at == @origins.size or @origins[at - 1] != @origins[at]
-}
-
-// The characters that these bytes of the key came from, if they're whole ones.
-fn KeyedText.source_of(self, bytes: Span) -> Span? {
-  claim if result is some(span) { span.start < span.end <= @chars.size }
-
-  if bytes.start == bytes.end { return none }
-  if not @is_between_characters(bytes.start) or not @is_between_characters(bytes.end) {
-    return none
-  }
-
-  Span { start: @origins[bytes.start], end: @origins[bytes.end - 1] + 1 }
-}
-
-fn KeyedText.sources_of(self, ranges: [Span]) -> List<Span> {
-  claim every span in result { span.start < span.end <= @chars.size }
-  claim every range in ranges {
-    if @source_of(range) is some(span) { result.has(span) }
-  }
-
-  ranges.filter_map(range => @source_of(range))
-}
-
-// Where the key of a span is in the key of the whole text.
-proof fn KeyedText.locate(self, span: Span) {
-  require is_trimmed(@chars, span)
-
-  spec start = plain_key(@chars[..span.start]).size
-  spec end = plain_key(@chars[..span.end]).size
-  claim start < end <= @key.size and @key[start..end] == @key_at(span)
-  claim @origins[start] == span.start and @origins[end - 1] == span.end - 1
-  claim start == 0 or @origins[start - 1] < span.start
-  claim end == @origins.size or @origins[end] >= span.end
-
-  prove @chars[..span.end] == @chars[..span.start] + @chars[span.start..span.end]
-}
-
-pub type KeySearch { searcher: multi_search.Searcher, pub readonly keys: ProofOnly<List<Key>> }
-
-// The search tables would take more than four gigabytes.
-pub data TooManyKeys {}
-
-pub fn KeySearch.new(keys: [Key]) -> KeySearch {
-  require keys.all(key => not key.is_empty())
-  claim if succeeds { result.keys == keys }
-
-  searcher = multi_search.compile(keys.map(key => key[..]), :overlapping, ignore_case: false)
-    else fail TooManyKeys {}
-  KeySearch { searcher, keys: proof_only(keys) }
-}
-
-// Every range of the bytes that's one of the keys, in order of their ends.
-fn KeySearch.occurrences(self, bytes: [u8]) -> List<Span> {
-  var found = List<Span>()
-  @searcher.each_end(bytes, (end, index) => {
-    found.push(Span { start: end - Int(@searcher.needle_size(index)), end })
-  })
-
-  found
-}
-
-// The library doesn't prove that its overlapping search is complete. So claims that nothing is
-// missed have this as their condition, and search.tests tests it.
-pub spec fn KeySearch.misses_nothing_in(self, text: KeyedText) -> Bool { @is_complete_in(text.key) }
-
-spec fn KeySearch.is_complete_in(self, bytes: [u8]) -> Bool {
-  every range: Span {
-    if range.end <= bytes.size and @keys.has(bytes[range.start..range.end]) {
-      @occurrences(bytes).has(range)
-    }
-  }
-}
-
-// Returns every place where a key occurs, in order of their ends, even inside a word or inside
-// another key. A span starts and ends with a character that isn't a gap.
-pub fn KeySearch.find_all(self, text: KeyedText) -> List<Span> {
-  claim every span in result { span.start < span.end <= text.chars.size }
-  claim if @misses_nothing_in(text) {
-    every span: Span {
-      if is_trimmed(text.chars, span) and @keys.has(text.key_at(span)) { result.has(span) }
-    }
-  }
-
-  found = @occurrences(text.key)
-  spans = text.sources_of(found)
-  prove every span: Span {
-    if @misses_nothing_in(text) and is_trimmed(text.chars, span) and @keys.has(text.key_at(span)) {
-      spans.has(span)
-    }
-  } by {
-    text.locate(span)
-    spec range = Span {
-      start: plain_key(text.chars[..span.start]).size,
-      end: plain_key(text.chars[..span.end]).size,
-    }
-
-    prove found.has(range)
-    prove text.source_of(range) == span
-  }
-
-  spans
-}
 
 // Finds keys by their skeletons, so its tables are no larger than a KeySearch's for the same keys.
 // A skeleton lacks any zeros that begin its key, and its last number if that's 0, so those are
