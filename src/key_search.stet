@@ -1,6 +1,6 @@
 // Finds keys in a text, however they're spaced, hyphenated or capitalized there.
 import extra/multi_search
-import ./designation { Key, is_trimmed, plain_key }
+import ./designation { Key, is_trimmed }
 import ./keyed_text { KeyedText }
 import ./spans { Span }
 
@@ -50,22 +50,5 @@ pub fn KeySearch.find_all(self, text: KeyedText) -> List<Span> {
     }
   }
 
-  found = @occurrences(text.key)
-  spans = text.sources_of(found)
-  prove every span: Span {
-    if @misses_nothing_in(text) and is_trimmed(text.chars, span) and @keys.has(text.key_at(span)) {
-      spans.has(span)
-    }
-  } by {
-    text.locate(span)
-    spec range = Span {
-      start: plain_key(text.chars[..span.start]).size,
-      end: plain_key(text.chars[..span.end]).size,
-    }
-
-    prove found.has(range)
-    prove text.source_of(range) == span
-  }
-
-  spans
+  text.sources_of(@occurrences(text.key))
 }

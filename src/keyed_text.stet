@@ -35,7 +35,7 @@ fn KeyedText.is_between_characters(self, at: Size) -> Bool {
 }
 
 // The characters that these bytes of the key came from, if they're whole ones.
-pub fn KeyedText.source_of(self, bytes: Span) -> Span? {
+fn KeyedText.source_of(self, bytes: Span) -> Span? {
   claim if result is some(span) { span.start < span.end <= @chars.size }
 
   if bytes.start == bytes.end { return none }
@@ -46,17 +46,45 @@ pub fn KeyedText.source_of(self, bytes: Span) -> Span? {
   Span { start: @origins[bytes.start], end: @origins[bytes.end - 1] + 1 }
 }
 
+// The ranges include every place where the bytes have this key.
+spec fn has_every_place(ranges: [Span], bytes: [u8], key: [u8]) -> Bool {
+  every range: Span {
+    if range.start < range.end <= bytes.size and bytes[range.start..range.end] == key {
+      ranges.has(range)
+    }
+  }
+}
+
+// Turns the ranges that a search found in the key into spans of the text.
 pub fn KeyedText.sources_of(self, ranges: [Span]) -> List<Span> {
   claim every span in result { span.start < span.end <= @chars.size }
-  claim every range in ranges {
-    if @source_of(range) is some(span) { result.has(span) }
+
+  // If the search found a key everywhere, each span that spells it is here.
+  claim every span: Span {
+    if is_trimmed(@chars, span) and has_every_place(ranges, @key, @key_at(span)) {
+      result.has(span)
+    }
   }
 
-  ranges.filter_map(range => @source_of(range))
+  spans = ranges.filter_map(range => @source_of(range))
+  prove every span: Span {
+    if is_trimmed(@chars, span) and has_every_place(ranges, @key, @key_at(span)) { spans.has(span) }
+  } by {
+    @locate(span)
+    spec range = Span {
+      start: plain_key(@chars[..span.start]).size,
+      end: plain_key(@chars[..span.end]).size,
+    }
+
+    prove ranges.has(range)
+    prove @source_of(range) == span
+  }
+
+  spans
 }
 
 // Where the key of a span is in the key of the whole text.
-pub proof fn KeyedText.locate(self, span: Span) {
+proof fn KeyedText.locate(self, span: Span) {
   require is_trimmed(@chars, span)
 
   spec start = plain_key(@chars[..span.start]).size

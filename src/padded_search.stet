@@ -1,6 +1,6 @@
 // Finds keys in a text, however they're spaced, hyphenated or capitalized there, and with any
 // padding.
-import ./designation { Key, is_trimmed, plain_key }
+import ./designation { Key, is_trimmed }
 import ./key_search { KeySearch }
 import ./keyed_text { KeyedText }
 import ./padding {
@@ -237,25 +237,11 @@ pub fn PaddedSearch.find_all(self, text: KeyedText) -> List<Span> {
     }
   }
 
-  found = @candidates(text.key)
-  spans = text.sources_of(found)
-  prove every span: Span {
-    if @misses_nothing_in(text)
-        and is_trimmed(text.chars, span)
-        and @has_with_any_padding(text.key_at(span)) {
-      spans.has(span)
-    }
+  prove every key: Key {
+    if @has_with_any_padding(key) { @admits(key) }
   } by {
-    text.locate(span)
-    @admits_any_padding(text.key_at(span))
-    spec range = Span {
-      start: plain_key(text.chars[..span.start]).size,
-      end: plain_key(text.chars[..span.end]).size,
-    }
-
-    prove found.has(range)
-    prove text.source_of(range) == span
+    @admits_any_padding(key)
   }
 
-  spans
+  text.sources_of(@candidates(text.key))
 }
