@@ -2,6 +2,14 @@ import ./designation { characters, key_of }
 import ./plain
 import ./short_texts { all_texts }
 
+test "the example at the top of padded_search.stet goes as it says" {
+  search = PaddedSearch(["m031", "07iris", "field0", "0"].map(key => copy key.bytes))
+  key = KeyedText(characters("M0031, 007 Iris, Field 00")).key
+  expect key == "m0031,007iris,field00" and Skeleton(key).bytes == "m31,7iris,field"
+  found = search.candidates(key).map(range => range.slice_of(key).utf8_lossy()).join(" ")
+  expect found == "0 0 00 0 0 00 0 0 00 m0031 7iris 07iris field field0 field00"
+}
+
 fn padded_finds(spelling: Str, line: Str) -> List<Text> {
   text = characters(line)
   found = PaddedSearch([key_of(characters(spelling))]).find_all(KeyedText(text))
