@@ -1,9 +1,8 @@
 // The catalog: a line for each object, with its designations separated by | or by tabs.
 import unicode
 import ./designation { Key, characters, is_alphanumeric, is_blank, key_of }
-import ./padding {
-  has_opening_zero, needs_exact_zeros, plain_unpadded, unpadded, unpadding_is_final,
-}
+import ./key_index { KeyIndex }
+import ./padding { needs_exact_zeros, plain_unpadded }
 import ./spellings { Spellings }
 
 pub type ObjectId = index of Catalog.objects
@@ -11,48 +10,12 @@ pub type ObjectId = index of Catalog.objects
 // An object is called by the first designation on its line.
 pub data Object { name: Text, line_number: Int }
 
-type Owners = one(ObjectId) | several
-
 pub type Catalog {
   pub readonly objects: List<Object>,
   pub readonly spellings: Spellings,
-  owners: Map<Key, ObjectId>,
-  exact_only: Set<Key>,      // the keys whose spellings all need their exact zeros
-  padded: Map<Key, Owners>,  // the owners of the other keys that may have padding, by unpadded key
+  index: KeyIndex,
 }
-  claim every _, object in @owners { Int(object) < @objects.size }
-  claim is_padding_index(@padded, @owners, @exact_only)
-
-// Each key that has padding is in the index, unless it's exact only. The index's owners are those
-// of keys that it stands for.
-spec fn is_padding_index(
-  padded: Map<Key, Owners>,
-  owners: Map<Key, ObjectId>,
-  exact_only: Set<Key>,
-) -> Bool {
-  (every key, object in owners {
-    plain_unpadded(key) == key
-      or exact_only.has(key)
-      or (padded.get(plain_unpadded(key)) is some(found)
-        and (found is :several or found == :one(object)))
-  })
-    and every short, found in padded {
-      match found {
-        :one(object) => any key, owner in owners {
-          owner == object and leads_to(short, key, exact_only)
-        }
-        :several => any a, first in owners {
-          leads_to(short, a, exact_only)
-            and any b, second in owners { leads_to(short, b, exact_only) and first != second }
-        }
-      }
-    }
-}
-
-// Whether ignoring padding leads from an unpadded key to a listed one.
-spec fn leads_to(short: [u8], listed: [u8], exact_only: Set<Key>) -> Bool {
-  plain_unpadded(listed) == short and not exact_only.has(listed)
-}
+  claim every _, listing in @index.listings { Int(listing.object) < @objects.size }
 
 pub type Mistake = no_letter_or_digit | taken_by(Object)
 pub data Problem { line_number: Int, spelling: Text, mistake: Mistake }
@@ -118,14 +81,7 @@ pub fn parse(text: Str) -> Catalog {
     }
   }
 
-  var catalog = Catalog {
-    objects: [],
-    spellings: Spellings(),
-    owners: Map(),
-    exact_only: Set(),
-    padded: Map(),
-  }
-
+  var catalog = Catalog { objects: [], spellings: Spellings(), index: KeyIndex() }
   var problems = List<Problem>()
   for index, line in text.lines() {
     invariant if problems.is_empty() {
@@ -216,16 +172,16 @@ fn Catalog.add_object(edit self, spellings: [Str], line_number: Int, edit proble
   for at, spelling in spellings {
     invariant @objects == old @objects + [Object { name, line_number }]
     invariant problems.size >= old problems.size
-    invariant every known, first in old @owners { @owners.get(known) == first }
-    invariant every key, owner in @owners {
-      (old @owners).has(key)
-        or (owner == object and any each in spellings { key_of(characters(each)) == key })
+    invariant every key, first in old @index.listings { @index.listed_object(key) == first.object }
+    invariant every key, listing in @index.listings {
+      (old @index.listings).has(key)
+        or (listing.object == object and any each in spellings { key_of(characters(each)) == key })
     }
 
     invariant if problems.size == old problems.size {
       every i in 0..at {
         not is_unusable(characters(spellings[i]))
-          and @owners.get(key_of(characters(spellings[i]))) == object
+          and @index.listed_object(key_of(characters(spellings[i]))) == object
       }
     }
 
@@ -238,7 +194,7 @@ fn Catalog.add_object(edit self, spellings: [Str], line_number: Int, edit proble
 
     invariant if problems.size > old problems.size {
       any each in spellings {
-        is_unusable(characters(each)) or (old @owners).has(key_of(characters(each)))
+        is_unusable(characters(each)) or (old @index.listings).has(key_of(characters(each)))
       }
     }
 
@@ -263,10 +219,10 @@ fn Catalog.add_designation(edit self, spelling: [Char], object: ObjectId) {
   require Int(object) < @objects.size
 
   // A designation is never taken from the object that has it.
-  claim every known, first in old @owners { @owners.get(known) == first }
-  claim if succeeds { @owners.get(key_of(spelling)) == object }
-  claim every key, owner in @owners {
-    (old @owners).has(key) or (key == key_of(spelling) and owner == object)
+  claim every key, first in old @index.listings { @index.listed_object(key) == first.object }
+  claim if succeeds { @index.listed_object(key_of(spelling)) == object }
+  claim every key, listing in @index.listings {
+    (old @index.listings).has(key) or (key == key_of(spelling) and listing.object == object)
   }
 
   claim if succeeds {
@@ -280,29 +236,25 @@ fn Catalog.add_designation(edit self, spelling: [Char], object: ObjectId) {
   claim @objects == old @objects
   claim fails
     == (is_unusable(spelling)
-      or ((old @owners).get(key_of(spelling)) is some(owner) and owner != object))
+      or ((old @index).listed_object(key_of(spelling)) is some(owner) and owner != object))
 
   key = key_of(spelling)
   if key.is_empty() or not spelling.any(c => is_alphanumeric(c)) { fail Mistake.no_letter_or_digit }
-  if @owners.get(key) is some(owner) and owner != object { fail Mistake.taken_by(@objects[owner]) }
-  if needs_exact_zeros(spelling) {
-    if not @owners.has(key) { @exact_only.add(key) }
-  } else {
-    _ = @exact_only.swap_remove(key)
-    if has_opening_zero(key) {
-      edit owners = @padded.get_or_insert(unpadded(key), :one(object))
-      if owners != :one(object) { owners = :several }
-    }
+  if @index.listed_object(key) is some(owner) and owner != object {
+    fail Mistake.taken_by(@objects[owner])
   }
 
-  @owners[key] = object
+  @index.add(key, object, allows_padding: not needs_exact_zeros(spelling))
 }
 
 // The object whose line lists a key, zeros and all.
-pub spec fn Catalog.owner(self, key: [u8]) -> Object? { @objects.get(Int(try @owners.get(key))) }
+pub spec fn Catalog.owner(self, key: [u8]) -> Object? {
+  listing = try @index.listings.get(key)
+  @objects.get(Int(listing.object))
+}
 
 spec fn Catalog.allows_padding(self, key: [u8]) -> Bool {
-  @owners.has(key) and not @exact_only.has(key)
+  @index.listings.get(key) is some(listing) and listing.allows_padding
 }
 
 // A spelling that isn't listed names an object if ignoring its padding leaves just that one.
@@ -323,28 +275,11 @@ pub fn Catalog.object_named(self, spelling: [Char]) -> ObjectId? {
   }
 
   // Any other spelling names an object just if ignoring padding leads to that one and no other.
-  claim if not @owners.has(key_of(spelling)) {
-    every object: ObjectId {
-      (result == object)
-        == ((any listed, owner in @owners {
-          owner == object and leads_to(wanted, listed, @exact_only)
-        })
-          and every listed, owner in @owners {
-            if leads_to(wanted, listed, @exact_only) { owner == object }
-          })
-    }
+  claim if @owner(key_of(spelling)) is none {
+    every object: ObjectId { (result == object) == @index.leads_only_to(wanted, object) }
   }
 
-  key = key_of(spelling)
-  if @owners.get(key) is some(listed) { return listed }
-  short = unpadded(key)
-  proof unpadding_is_final(key)
-  bare: ObjectId? = if @exact_only.has(short) { none } else { @owners.get(short) }
-  match (bare, @padded.get(short)) {
-    (some(object), none) | (none, some(:one(object))) => object
-    (some(object), some(:one(other))) if object == other => object
-    else => none
-  }
+  @index.object_named(key_of(spelling))
 }
 
 pub fn Catalog.ids(self) -> List<ObjectId> {
@@ -356,5 +291,5 @@ pub fn Catalog.ids(self) -> List<ObjectId> {
 pub fn Catalog.keys(self) -> List<Key> {
   claim every key: Key { result.has(key) == (@owner(key) is not none) }
 
-  @owners.keys()
+  @index.listings.keys()
 }
