@@ -90,6 +90,8 @@ pub fn key_of(spelling: [Char]) -> Key {
   key
 }
 
+pub fn key_of_text(spelling: Str) -> Key { key_of(characters(spelling)) }
+
 // A space or a hyphen can be put anywhere in a spelling, or taken out, without changing its key.
 pub proof fn gaps_never_matter(plain: [Char], spaced: [Char], at: Size, gap: Char) {
   require gap is ' ' | '-'

@@ -1,4 +1,4 @@
-fn key(spelling: Str) -> Text { key_of(characters(spelling)).utf8_lossy() }
+fn key(spelling: Str) -> Text { key_of_text(spelling).utf8_lossy() }
 
 test "spaces, hyphens and case are left out of a key" {
   expect key(each("NGC224", "ngc 224", "Ngc-224", "N G C - 2 2 4")) == "ngc224"

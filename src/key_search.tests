@@ -1,5 +1,5 @@
 import random
-import ./designation { characters, is_gap, key_of }
+import ./designation { characters, is_gap, key_of, key_of_text }
 
 // This is the condition `misses_nothing_in`, and also that nothing else is found.
 fn expect_every_occurrence(keys: [Key], bytes: [u8]) {
@@ -47,7 +47,7 @@ table Symbol | text: Str {
 }
 
 test "the spans are just those that spell a key" (symbols: List<Symbol>) {
-  keys = ["s", "ss", "e", "é", "se", "ése"].map(spelling => key_of(characters(spelling)))
+  keys = ["s", "ss", "e", "é", "se", "ése"].map(spelling => key_of_text(spelling))
   text = characters(symbols.map(symbol => symbol.text).join(""))
   var expected = List<Span>()
   for end in 0..=text.size {

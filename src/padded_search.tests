@@ -1,4 +1,4 @@
-import ./designation { characters, key_of }
+import ./designation { characters, key_of_text }
 import ./plain
 import ./short_texts { all_texts }
 
@@ -12,7 +12,7 @@ test "the example at the top of padded_search.stet goes as it says" {
 
 fn padded_finds(spelling: Str, line: Str) -> List<Text> {
   text = characters(line)
-  found = PaddedSearch([key_of(characters(spelling))]).find_all(KeyedText(text))
+  found = PaddedSearch([key_of_text(spelling)]).find_all(KeyedText(text))
   found.map(span => span.text_in(text))
 }
 

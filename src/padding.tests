@@ -1,8 +1,8 @@
-import ./designation { characters, key_of }
+import ./designation { key_of_text }
 import ./plain
 import ./short_texts { all_texts }
 
-fn short(spelling: Str) -> Text { unpadded(key_of(characters(spelling))).utf8_lossy() }
+fn short(spelling: Str) -> Text { unpadded(key_of_text(spelling)).utf8_lossy() }
 
 test "zeros at the start of a number are padding" {
   expect short(each("NGC 891", "NGC 0891", "ngc-000891")) == "ngc891"

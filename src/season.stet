@@ -1,6 +1,6 @@
 // A season's entries, with what each was linked to.
 import ./catalog { ObjectId }
-import ./designation { Key, characters, key_of }
+import ./designation { Key, characters, key_of_text }
 import ./links { Linker, has_no_repeats }
 import ./logs { Entry }
 import ./padding { unpadded }
@@ -164,7 +164,7 @@ pub fn Season.histories(self) -> Map<ObjectId, List<Size>> {
 pub data UnknownToken { spelling: Text, entries: List<Size> }
 
 // Spellings that differ only in spaces, hyphens, case or padding are one token.
-fn token_key(spelling: Str) -> Key { unpadded(key_of(characters(spelling))) }
+fn token_key(spelling: Str) -> Key { unpadded(key_of_text(spelling)) }
 
 pub fn Season.unknown_tokens(self) -> Map<Key, UnknownToken> {
   // Each unknown token is listed, with each entry that has it.

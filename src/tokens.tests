@@ -1,9 +1,9 @@
-import ./designation { characters }
+import ./designation { characters, key_of_text }
 import ./plain
 import ./spans { text_of }
 
 fn tokens(line: Str, designations: [Str] = []) -> List<Text> {
-  finder = TokenFinder(designations.map(spelling => key_of(characters(spelling))))
+  finder = TokenFinder(designations.map(spelling => key_of_text(spelling)))
   text = characters(line)
   finder.find_all(text, KeyedText(text)).map(span => span.text_in(text))
 }
@@ -198,9 +198,7 @@ table Piece    | text: Str {
 
 const own_names: plain.Names = [["King 1"], ["saw King 2"], ["1 é 3"], ["Q.7"], ["1 saw"]]
 
-fn own_finder() -> TokenFinder {
-  TokenFinder(own_names.map(names => key_of(characters(names[0]))))
-}
+fn own_finder() -> TokenFinder { TokenFinder(own_names.map(names => key_of_text(names[0]))) }
 
 fn expect_plain_tokens(finder: TokenFinder, rules: plain.Rules, line: Str) {
   text = line.char_list()
