@@ -1,6 +1,7 @@
 // Links the text of one entry to the objects that it mentions.
 import ./catalog { Catalog, ObjectId }
 import ./designation { Key, can_end_at, can_start_at, is_any_digit, is_trimmed, stands_alone }
+import ./doubts { Doubt, doubts_about, is_doubted, joins_digits, spacing_of }
 import ./keyed_text { KeyedText }
 import ./padded_search { PaddedSearch }
 import ./spans { Span }
@@ -22,10 +23,6 @@ pub fn Linker.new(take catalog: Catalog) -> Linker {
 }
 
 pub data Mention { span: Span, object: ObjectId }
-
-// A mention that runs on past the number of another object, as "M3 1" does in "M3 1 hour". If it
-// passes over none, the catalog never spells it that way, as with the "m 3" of "I'm 3 hours in".
-pub data Doubt { mention: Mention, passed_over: ObjectId? }
 
 pub data Links {
   mentions: List<Mention>,  // from left to right
@@ -63,14 +60,6 @@ spec fn starts_with_token(span: Span, tokens: [Span]) -> Bool {
 spec fn is_token_or_with_id(span: Span, token: Span, text: [Char]) -> Bool {
   span.start == token.start
     and (span.end == token.end or (id_after(text, token) is some(id) and span.end == id.end))
-}
-
-fn joins_digits(mention: Mention, catalog: Catalog, text: [Char]) -> Bool {
-  catalog.spellings.lacks_split(mention.span.slice_of(text), mention.object)
-}
-
-spec fn is_doubted(mention: Mention, doubts: [Doubt]) -> Bool {
-  any doubt in doubts { doubt.mention.span.start == mention.span.start }
 }
 
 pub fn Linker.link(self, text: [Char]) -> Links {
@@ -145,7 +134,7 @@ pub fn Linker.link(self, text: [Char]) -> Links {
 
   // A link that joins digits which the catalog always keeps apart is doubted.
   claim every mention in result.mentions {
-    if joins_digits(mention, @catalog, text) { is_doubted(mention, result.doubts) }
+    if joins_digits(spacing_of(mention, @catalog, text)) { is_doubted(mention, result.doubts) }
   }
 
   keyed = KeyedText(text)
@@ -270,51 +259,6 @@ fn mention_around(span: Span, mentions: [Mention]) -> Mention? {
 
   mention = try mentions.get(mentions.partition_point(each => each.span.end <= span.start))
   if mention.span.covers(span) { mention } else { none }
-}
-
-// The mentions have to be in order of their starts. One that passes over another object isn't
-// doubted for its spelling as well.
-fn doubts_about(
-  mentions: [Mention],
-  matches: [Mention],
-  catalog: Catalog,
-  text: [Char],
-) -> List<Doubt> {
-  proved require every mention in mentions { mention.span.end <= text.size }
-  claim every mention in mentions {
-    if joins_digits(mention, catalog, text) { is_doubted(mention, result) }
-  }
-
-  var doubts = matches.filter_map(found => doubt_from(found, mentions, catalog, text))
-  doubted = Set.of(doubts.map(doubt => doubt.mention.span.start))
-  for done, mention in mentions {
-    invariant every start in doubted {
-      any doubt in doubts { doubt.mention.span.start == start }
-    }
-
-    invariant every each in mentions[..done] {
-      if joins_digits(each, catalog, text) { is_doubted(each, doubts) }
-    }
-
-    if doubted.has(mention.span.start) { continue }
-    if catalog.spellings.is_unusual(mention.span.slice_of(text), mention.object) {
-      doubts.push(Doubt { mention, passed_over: none })
-    }
-  }
-
-  doubts.sort_by(doubt => doubt.mention.span.start)
-  doubts
-}
-
-// The mentions have to be in order of their starts.
-fn doubt_from(found: Mention, mentions: [Mention], catalog: Catalog, text: [Char]) -> Doubt? {
-  mention = try mentions.get(mentions.partition_point(each => each.span.start < found.span.start))
-  is_rival = mention.span.start == found.span.start and mention.object != found.object
-  if not is_rival or not is_any_digit(text[found.span.end - 1]) { return none }
-
-  // "BD+16 1592" starts with a reading of BD+01 6, but not one that anybody would have meant.
-  if joins_digits(found, catalog, text) { return none }
-  Doubt { mention, passed_over: found.object }
 }
 
 // The search only proposes spans. This decides whether one counts, and which object it names.
