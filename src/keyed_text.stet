@@ -58,6 +58,9 @@ spec fn has_every_place(ranges: [Span], bytes: [u8], key: [u8]) -> Bool {
 // Turns the ranges that a search found in the key into spans of the text.
 pub fn KeyedText.sources_of(self, ranges: [Span]) -> List<Span> {
   claim every span in result { span.start < span.end <= @chars.size }
+  claim every range in ranges {
+    if @source_of(range) is some(span) { result.has(span) }
+  }
 
   // If the search found a key everywhere, each span that spells it is here.
   claim every span: Span {
