@@ -22,7 +22,8 @@ None.
 ## Other rules
 **Characters**
 - A space or a hyphen of any script, an en dash, a minus sign and invisible characters count as spaces
-  or hyphens. A tab, an em dash and a wave dash don't, so a designation can't run across them.
+  or hyphens. A tab, a line break, an em dash and a wave dash don't, so a designation can't run across
+  them.
 - Letters and digits are those of any script. Accents matter, but not how they're encoded, and ’ is '.
   The Turkish ı and İ aren't cases of i. An accent or a vowel sign is part of its word, so it's no
   boundary.
